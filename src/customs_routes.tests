@@ -1,0 +1,29 @@
+import server/scenarios
+import ./main { with_server }
+import ./scenes { open_office, sign_up, usual_limits }
+
+with scenarios
+
+test "limits stay in force until a later year has its own" {
+  with_server(() => {
+    (cora, ana) = (open_office(), sign_up("ana"))
+    expect cora.put("/limits/2029", usual_limits.replace("150000", "200000")).status() == 200
+
+    expect ana.get("/limits/2026").text_at("error") == "no_limits"
+    expect ana.get("/limits/2027").json_at("yearly_value") == "150000.00"
+    expect ana.get("/limits/2028").json_at("yearly_value") == "150000.00"
+    expect ana.get("/limits/2029").json_at("yearly_value") == "200000.00"
+  })
+}
+
+test "limits that make no sense are refused, and so are a sender's" {
+  with_server(() => {
+    cora = open_office()
+    twice = usual_limits.replace("[", `[{"kind":" phone","quantity":9},`)
+    for bad in [twice, usual_limits.replace("150000", "-1"), usual_limits.replace("Phone", " ")] {
+      expect cora.put("/limits/2027", bad).status() == 400
+    }
+
+    expect sign_up("ana").put("/limits/2027", usual_limits).status() == 403
+  })
+}

@@ -1,0 +1,26 @@
+// The duty-free limits that the customs specialist enters.
+import json { Json }
+import unicode
+import ./money { Pesos }
+
+// A short name that a person types, such as a kind of item.
+pub type Label = Text
+  where not unicode.trim(it).is_empty() and it.char_count() <= 60, "must have 1 to 60 characters"
+
+pub type Count = Int where 0 <= it <= 1_000_000
+pub type YearlyValue = Pesos where 0 <= it <= 1_000_000_000
+
+pub data KindLimit { kind: Label, quantity: Count }
+
+pub data Limits {
+  yearly_value: YearlyValue,
+  shipments_per_year: Count,
+  quantity_per_kind: Count,  // for each kind that `kinds` doesn't list
+  kinds: List<KindLimit> = [],
+}
+
+pub Limits is Json
+
+pub fn Limits.repeats_a_kind(self) -> Bool {
+  Set.of(@kinds.map(limit => unicode.name_key(limit.kind))).size < @kinds.size
+}

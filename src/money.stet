@@ -1,0 +1,3 @@
+// Amounts of money.
+
+pub type Pesos = Decimal(2)

@@ -1,0 +1,25 @@
+// Steps for the tests that run the real server on a simulated network, disk and clock.
+import server/scenarios { TestClient, anonymous, as_user }
+
+pub const server_settings: List<Text> = [
+  "SPECIALIST_NAME=cora",
+  "SPECIALIST_PASSWORD=cora password",
+]
+
+pub fn sign_up(name: Str) -> TestClient {
+  as_user(name).with_login(anonymous().post("/join", "name={name}&password={name}+password", :form))
+}
+
+pub fn log_in(name: Str) -> TestClient {
+  as_user(name)
+    .with_login(anonymous().post("/login", "name={name}&password={name}+password", :form))
+}
+
+pub const usual_limits = `{"yearly_value":150000,"shipments_per_year":3,"quantity_per_kind":12,"kinds":[{"kind":"Phone","quantity":2}]}`
+
+// Logs the specialist in, and enters the usual limits from 2027 on.
+pub fn open_office() -> TestClient {
+  cora = log_in("cora")
+  expect cora.put("/limits/2027", usual_limits).status() == 200
+  cora
+}

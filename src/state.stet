@@ -1,0 +1,33 @@
+// The stored data, and the rules that every change to it follows.
+import error
+import server/saved_state { Tx }
+import server/store
+import ./limits { Limits }
+
+pub const specialist_role = 1
+
+pub type State {
+  pub limits: store.Table<Int, Limits> = store.Table(),  // by the first year that they apply to
+}
+
+pub State is store.Tables
+
+pub const database = saved_state.Database<State>.new()
+
+// A year's limits stay in force until a later year has its own.
+pub fn State.limits_in(self, year: Int) -> Limits {
+  latest = @limits.all().through(year).reversed().limit(1).values()
+  latest.first() else fail error.conflict("No limits are entered for that year.", code: "no_limits")
+}
+
+pub State is saved_state.Stored {
+  keeps_members = true
+
+  fn rules(before: State, after: State, edit tx: Tx) {
+    State { limits } = after  // A new table won't compile until it's listed here.
+    is_specialist = tx.role >= specialist_role
+
+    limits_allowed = limits.all_changes(before.limits, (_, _, _) => is_specialist)
+    tx.guard_rule("only the specialist sets limits", limits_allowed)
+  }
+}

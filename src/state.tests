@@ -1,0 +1,18 @@
+// These tests break each rule in `State.rules` on purpose. The routes never do, so nothing else
+// would notice if a rule were weakened or removed.
+
+// Returns whether the rules let `user_id` make this edit. Cora is the specialist.
+fn is_allowed(user_id: Str, make_edit: fn(edit State)) -> Bool {
+  before = State {}
+  role = if user_id == "cora" { specialist_role } else { 0 }
+  var after = copy before, tx = saved_state.fake_tx(user_id, Moment.epoch(), role)
+  make_edit(edit after)
+  saved_state.run_rules(before, after, edit tx)
+  tx.broken_rule is none
+}
+
+test "only the specialist sets limits" {
+  limits = Limits { yearly_value: 1, shipments_per_year: 1, quantity_per_kind: 1 }
+  expect is_allowed("cora", state => state.limits.put(2027, limits))
+  expect not is_allowed("ana", state => state.limits.put(2027, limits))
+}
