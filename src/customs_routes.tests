@@ -27,3 +27,15 @@ test "limits that make no sense are refused, and so are a sender's" {
     expect sign_up("ana").put("/limits/2027", usual_limits).status() == 403
   })
 }
+
+test "the specialist sets exchange rates, and senders read them" {
+  with_server(() => {
+    (cora, ana) = (open_office(), sign_up("ana"))
+    expect cora.put("/rates/KWD", `{"pesos":190.123456}`).status() == 200
+    expect cora.put("/rates/KWD", `{"pesos":0}`).status() == 400
+    expect cora.put("/rates/PHP", `{"pesos":2}`).status() == 400
+    expect cora.put("/rates/kwd", `{"pesos":2}`).status() == 404
+    expect ana.put("/rates/KWD", `{"pesos":1}`).status() == 403
+    expect ana.get("/rates").json_at("pesos") == `{"KWD":190.123456,"USD":50.000000}`
+  })
+}

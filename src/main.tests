@@ -12,14 +12,17 @@ fn set_up_customer(name: Str) -> Customer {
   Customer {
     people: [sender],
     staff: [cora],
-    staff_only: ["PUT /limits/:year"],
+    staff_only: ["PUT /limits/:year", "PUT /rates/:currency"],
     leavers: [(spare, spare.new_request("POST", "/logout", ""))],
   }
 }
 
 test "each route keeps senders apart" with scenarios {
   set_time_limit(5m)
-  access_test.run(with_server, set_up_customer, [:shared("GET /limits/:year")])
+  access_test.run(with_server, set_up_customer, [
+    :shared("GET /limits/:year"),
+    :shared("GET /rates"),
+  ])
 }
 
 test "no sequence of requests breaks a rule" (seed: request_search.Seed) with scenarios {

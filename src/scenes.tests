@@ -17,9 +17,10 @@ pub fn log_in(name: Str) -> TestClient {
 
 pub const usual_limits = `{"yearly_value":150000,"shipments_per_year":3,"quantity_per_kind":12,"kinds":[{"kind":"Phone","quantity":2}]}`
 
-// Logs the specialist in, and enters the usual limits from 2027 on.
+// Logs the specialist in, and enters the usual limits from 2027 on, and 50 pesos to the dollar.
 pub fn open_office() -> TestClient {
   cora = log_in("cora")
   expect cora.put("/limits/2027", usual_limits).status() == 200
+  expect cora.put("/rates/USD", `{"pesos":50}`).status() == 200
   cora
 }

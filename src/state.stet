@@ -3,11 +3,13 @@ import error
 import server/saved_state { Tx }
 import server/store
 import ./limits { Limits }
+import ./money { Rate, home_currency }
 
 pub const specialist_role = 1
 
 pub type State {
   pub limits: store.Table<Int, Limits> = store.Table(),  // by the first year that they apply to
+  pub rates: store.Table<Text, Rate> = store.Table(),    // by currency
 }
 
 pub State is store.Tables
@@ -20,14 +22,25 @@ pub fn State.limits_in(self, year: Int) -> Limits {
   latest.first() else fail error.conflict("No limits are entered for that year.", code: "no_limits")
 }
 
+pub fn State.current_rate(self, currency: Str) -> Rate? {
+  if currency == home_currency { 1 } else { @rates.get(currency) }
+}
+
 pub State is saved_state.Stored {
   keeps_members = true
 
   fn rules(before: State, after: State, edit tx: Tx) {
-    State { limits } = after  // A new table won't compile until it's listed here.
+    State { limits, rates } = after  // A new table won't compile until it's listed here.
     is_specialist = tx.role >= specialist_role
 
     limits_allowed = limits.all_changes(before.limits, (_, _, _) => is_specialist)
     tx.guard_rule("only the specialist sets limits", limits_allowed)
+
+    rates_allowed = rates.all_changes(before.rates, (_, _, _) => is_specialist)
+    tx.guard_rule("only the specialist sets rates", rates_allowed)
+
+    // A box that was declared in a currency can then always be valued.
+    rates_stay = rates.all_changes(before.rates, (_, _, rate) => rate is not none)
+    tx.guard_rule("a currency never loses its rate", rates_stay)
   }
 }

@@ -3,7 +3,9 @@
 
 // Returns whether the rules let `user_id` make this edit. Cora is the specialist.
 fn is_allowed(user_id: Str, make_edit: fn(edit State)) -> Bool {
-  before = State {}
+  var before = State {}
+  before.rates.put("USD", 50)
+
   role = if user_id == "cora" { specialist_role } else { 0 }
   var after = copy before, tx = saved_state.fake_tx(user_id, Moment.epoch(), role)
   make_edit(edit after)
@@ -15,4 +17,10 @@ test "only the specialist sets limits" {
   limits = Limits { yearly_value: 1, shipments_per_year: 1, quantity_per_kind: 1 }
   expect is_allowed("cora", state => state.limits.put(2027, limits))
   expect not is_allowed("ana", state => state.limits.put(2027, limits))
+}
+
+test "only the specialist sets rates, and nobody removes one" {
+  expect is_allowed("cora", state => state.rates.put("USD", 60))
+  expect not is_allowed("ana", state => state.rates.put("USD", 60))
+  expect not is_allowed("cora", state => state.rates.remove("USD"))
 }
