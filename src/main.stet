@@ -10,12 +10,14 @@ import server/http
 import server/members
 import server/saved_state
 import ./accounts
+import ./consignment_routes
 import ./customs_routes
 import ./state { database, specialist_role }
 
 fn add_routes(edit router: http.Router<Text>) {
   accounts.add_routes(edit router)
   customs_routes.add_routes(edit router)
+  consignment_routes.add_routes(edit router)
   router.health("/healthz", () => true)
 }
 

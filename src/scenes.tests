@@ -1,4 +1,5 @@
 // Steps for the tests that run the real server on a simulated network, disk and clock.
+import json
 import server/scenarios { TestClient, anonymous, as_user }
 
 pub const server_settings: List<Text> = [
@@ -23,4 +24,13 @@ pub fn open_office() -> TestClient {
   expect cora.put("/limits/2027", usual_limits).status() == 200
   expect cora.put("/rates/USD", `{"pesos":50}`).status() == 200
   cora
+}
+
+pub fn add_consignment(specialist: TestClient, arrival: Str) -> Text {
+  body = json.object().put("name", "MV Mabuhay").put("arrival", arrival).finish()
+  specialist.post("/consignments", body).text_at("id")
+}
+
+pub fn change_schedule(specialist: TestClient, consignment: Str, changes: Str) {
+  expect specialist.patch("/consignments/{consignment}", changes).status() == 200
 }

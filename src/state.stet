@@ -2,6 +2,7 @@
 import error
 import server/saved_state { Tx }
 import server/store
+import ./consignments { Consignment }
 import ./limits { Limits }
 import ./money { Rate, home_currency }
 
@@ -10,6 +11,7 @@ pub const specialist_role = 1
 pub type State {
   pub limits: store.Table<Int, Limits> = store.Table(),  // by the first year that they apply to
   pub rates: store.Table<Text, Rate> = store.Table(),    // by currency
+  pub consignments: store.Table<Text, Consignment> = store.Table(),
 }
 
 pub State is store.Tables
@@ -30,7 +32,8 @@ pub State is saved_state.Stored {
   keeps_members = true
 
   fn rules(before: State, after: State, edit tx: Tx) {
-    State { limits, rates } = after  // A new table won't compile until it's listed here.
+    // A new table won't compile until it's listed here.
+    State { limits, rates, consignments } = after
     is_specialist = tx.role >= specialist_role
 
     limits_allowed = limits.all_changes(before.limits, (_, _, _) => is_specialist)
@@ -42,5 +45,12 @@ pub State is saved_state.Stored {
     // A box that was declared in a currency can then always be valued.
     rates_stay = rates.all_changes(before.rates, (_, _, rate) => rate is not none)
     tx.guard_rule("a currency never loses its rate", rates_stay)
+
+    schedule_allowed = consignments.all_changes(before.consignments, (_, _, _) => is_specialist)
+    tx.guard_rule("only the specialist schedules consignments", schedule_allowed)
+
+    consignments_stay =
+      consignments.all_changes(before.consignments, (_, _, row) => row is not none)
+    tx.guard_rule("a consignment is never removed", consignments_stay)
   }
 }

@@ -1,10 +1,19 @@
 // These tests break each rule in `State.rules` on purpose. The routes never do, so nothing else
 // would notice if a rule were weakened or removed.
 
+import time
+import ./consignments { Schedule, Stage }
+
+fn consignment_at(stage: Stage) -> Consignment {
+  arrival = time.Date { year: 2027, month: 12, day: 20 }
+  Consignment { schedule: Schedule { name: "MV Mabuhay", arrival, stage } }
+}
+
 // Returns whether the rules let `user_id` make this edit. Cora is the specialist.
 fn is_allowed(user_id: Str, make_edit: fn(edit State)) -> Bool {
   var before = State {}
   before.rates.put("USD", 50)
+  for stage in Stage.all { before.consignments.put(stage.name, consignment_at(stage)) }
 
   role = if user_id == "cora" { specialist_role } else { 0 }
   var after = copy before, tx = saved_state.fake_tx(user_id, Moment.epoch(), role)
@@ -23,4 +32,10 @@ test "only the specialist sets rates, and nobody removes one" {
   expect is_allowed("cora", state => state.rates.put("USD", 60))
   expect not is_allowed("ana", state => state.rates.put("USD", 60))
   expect not is_allowed("cora", state => state.rates.remove("USD"))
+}
+
+test "only the specialist schedules consignments, and nobody removes one" {
+  expect is_allowed("cora", state => state.consignments.put("sailed", consignment_at(:open)))
+  expect not is_allowed("ana", state => state.consignments.put("sailed", consignment_at(:open)))
+  expect not is_allowed("cora", state => state.consignments.remove("open"))
 }

@@ -1,0 +1,29 @@
+// A consignment is the cargo that travels on one sailing, with boxes from many senders.
+import json { Json }
+import time { Date }
+import ./limits { Label }
+import ./money { Rate }
+
+// Boxes can be added, changed and taken out only while their consignment is open.
+pub type Stage = open | sailed | arrived
+
+// `arrival` is the date in the Philippines, which is an estimate until the ship has arrived.
+pub data Schedule { name: Label, arrival: Date, stage: Stage = :open }
+pub Schedule is Json
+
+pub data Consignment { schedule: Schedule, rates_on_arrival: Map<Text, Rate>? = none }
+
+// The year isn't stored anywhere else, so a delay moves every shipment on board at once.
+pub fn Consignment.year(self) -> Int { @schedule.arrival.year }
+
+pub fn Consignment.is_open(self) -> Bool { @schedule.stage is :open }
+
+// Any stage may follow any other, so that the specialist can undo a mistake.
+pub fn Consignment.reschedule(edit self, schedule: Schedule, current_rates: Map<Text, Rate>) {
+  @schedule = schedule
+  if schedule.stage is not :arrived {
+    @rates_on_arrival = none
+  } else if @rates_on_arrival is none {
+    @rates_on_arrival = current_rates
+  }
+}
