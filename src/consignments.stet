@@ -1,4 +1,5 @@
 // A consignment is the cargo that travels on one sailing, with boxes from many senders.
+import error
 import json { Json }
 import time { Date }
 import ./limits { Label }
@@ -17,6 +18,12 @@ pub data Consignment { schedule: Schedule, rates_on_arrival: Map<Text, Rate>? = 
 pub fn Consignment.year(self) -> Int { @schedule.arrival.year }
 
 pub fn Consignment.is_open(self) -> Bool { @schedule.stage is :open }
+
+pub fn Consignment.check_open(self) {
+  if not @is_open() {
+    fail error.conflict("That consignment has sailed.", code: "sailed")
+  }
+}
 
 // Any stage may follow any other, so that the specialist can undo a mistake.
 pub fn Consignment.reschedule(edit self, schedule: Schedule, current_rates: Map<Text, Rate>) {

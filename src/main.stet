@@ -8,16 +8,27 @@ import server/auth
 import server/config
 import server/http
 import server/members
+import server/private_rows
 import server/saved_state
+import ./access
 import ./accounts
+import ./box_routes
 import ./consignment_routes
 import ./customs_routes
 import ./state { database, specialist_role }
+
+// These are the only ways to look inside a saved box.
+claim never uses private_rows.read_as except [
+  access.viewer_for,
+  access.writer_for,
+  state.State.rules,
+]
 
 fn add_routes(edit router: http.Router<Text>) {
   accounts.add_routes(edit router)
   customs_routes.add_routes(edit router)
   consignment_routes.add_routes(edit router)
+  box_routes.add_routes(edit router)
   router.health("/healthz", () => true)
 }
 

@@ -2,14 +2,15 @@
 import server/access_test { Customer }
 import server/request_search
 import server/scenarios
-import ./scenes { add_consignment, log_in, open_office, server_settings, sign_up }
+import ./scenes { add_box, add_consignment, item, log_in, open_office, server_settings, sign_up }
 
 pub fn with_server(scene: fn()) { scenarios.run(main, settings: server_settings, scene) }
 
 fn set_up_customer(name: Str) -> Customer {
   cora = open_office()
-  _ = add_consignment(cora, "2027-12-20")
+  ship = add_consignment(cora, "2027-12-20")
   (sender, spare) = (sign_up(name), log_in(name))
+  _ = add_box(sender, ship, [item("phone", 3, 100), item("{name} soap", 1, 2)])
   Customer {
     people: [sender],
     staff: [cora],
@@ -25,8 +26,16 @@ fn set_up_customer(name: Str) -> Customer {
 
 test "each route keeps senders apart" with scenarios {
   set_time_limit(5m)
-  for_everyone = ["/limits/:year", "/rates", "/consignments", "/consignments/:id"]
-  access_test.run(with_server, set_up_customer, for_everyone.map(path => :shared("GET {path}")))
+
+  // Senders share the limits, the rates and the consignments.
+  access_test.run(with_server, set_up_customer, [
+    :shared("GET /limits/:year"),
+    :shared("GET /rates"),
+    :shared("GET /consignments"),
+    :shared("GET /consignments/:id"),
+    :shared_input("POST /boxes", "consignment"),
+    :shared_input("PATCH /boxes/:id", "consignment"),
+  ])
 }
 
 test "no sequence of requests breaks a rule" (seed: request_search.Seed) with scenarios {

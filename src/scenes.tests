@@ -1,6 +1,9 @@
 // Steps for the tests that run the real server on a simulated network, disk and clock.
 import json
 import server/scenarios { TestClient, anonymous, as_user }
+import ./boxes { Item, Priority, Quantity }
+import ./limits { Label }
+import ./money { Amount }
 
 pub const server_settings: List<Text> = [
   "SPECIALIST_NAME=cora",
@@ -33,4 +36,27 @@ pub fn add_consignment(specialist: TestClient, arrival: Str) -> Text {
 
 pub fn change_schedule(specialist: TestClient, consignment: Str, changes: Str) {
   expect specialist.patch("/consignments/{consignment}", changes).status() == 200
+}
+
+pub fn item(
+  kind: Label,
+  quantity: Quantity,
+  dollars: Amount,
+  priority: Priority = :normal,
+  set: Label? = none,
+) -> Item {
+  Item { description: "Some {kind}", kind, quantity, unit_value: dollars, priority, set }
+}
+
+pub fn box_json(consignment: Str, items: [Item]) -> Text {
+  json.object()
+    .put("recipient", "Lola Nena")
+    .put("currency", "USD")
+    .put("consignment", consignment)
+    .put("items", copy items)
+    .finish()
+}
+
+pub fn add_box(sender: TestClient, consignment: Str, items: [Item]) -> Text {
+  sender.post("/boxes", box_json(consignment, items)).text_at("id")
 }

@@ -1,17 +1,32 @@
 // The stored data, and the rules that every change to it follows.
 import error
+import server/private_rows { Private }
 import server/saved_state { Tx }
 import server/store
+import ./boxes { GiftBox }
 import ./consignments { Consignment }
 import ./limits { Limits }
 import ./money { Rate, home_currency }
 
 pub const specialist_role = 1
 
+pub data BoxIndexes { consignment: store.Index<Text> }
+
+pub BoxIndexes is store.Indexes<(Text, Text), Private<GiftBox>> {
+  fn add_keys(edit self, _key: (Text, Text), stored: Private<GiftBox>) {
+    if stored.read_for_index(@consignment).consignment is some(id) { @consignment.add(id) }
+  }
+}
+
 pub type State {
   pub limits: store.Table<Int, Limits> = store.Table(),  // by the first year that they apply to
   pub rates: store.Table<Text, Rate> = store.Table(),    // by currency
   pub consignments: store.Table<Text, Consignment> = store.Table(),
+
+  // The key is the sender's id and the box's. Shipments aren't stored, but are worked out from the
+  // boxes whenever they're asked for, so they can't be out of date.
+  pub boxes: store.Table<(Text, Text), Private<GiftBox>, store.InMemory, BoxIndexes> =
+    store.Table(),
 }
 
 pub State is store.Tables
@@ -28,12 +43,18 @@ pub fn State.current_rate(self, currency: Str) -> Rate? {
   if currency == home_currency { 1 } else { @rates.get(currency) }
 }
 
+// Whether a box with this booking is still at the warehouse.
+fn State.is_ashore(self, consignment: Text?) -> Bool {
+  id = consignment else return true
+  @consignments.get(id) is some(found) and found.is_open()
+}
+
 pub State is saved_state.Stored {
   keeps_members = true
 
   fn rules(before: State, after: State, edit tx: Tx) {
     // A new table won't compile until it's listed here.
-    State { limits, rates, consignments } = after
+    State { limits, rates, consignments, boxes } = after
     is_specialist = tx.role >= specialist_role
 
     limits_allowed = limits.all_changes(before.limits, (_, _, _) => is_specialist)
@@ -52,5 +73,19 @@ pub State is saved_state.Stored {
     consignments_stay =
       consignments.all_changes(before.consignments, (_, _, row) => row is not none)
     tx.guard_rule("a consignment is never removed", consignments_stay)
+
+    own_boxes = boxes.all_changes(before.boxes, ((sender, _), _, _) => sender == tx.user_id)
+      and boxes.all_new_values(before.boxes, row => row.owner, owner => owner == tx.user_id)
+    tx.guard_rule("senders change only their own boxes", own_boxes)
+
+    only_ashore = boxes.all_changes(before.boxes, (_, old_row, new_row) => {
+      [old_row, new_row].all(row => {
+        stored = row else return true
+        box = stored.read(private_rows.read_as(stored.owner)) else return false
+        before.is_ashore(box.consignment)
+      })
+    })
+
+    tx.guard_rule("the boxes of a consignment that has sailed don't change", only_ashore)
   }
 }

@@ -3,17 +3,31 @@
 
 import time
 import ./consignments { Schedule, Stage }
+import ./scenes { item }
 
 fn consignment_at(stage: Stage) -> Consignment {
   arrival = time.Date { year: 2027, month: 12, day: 20 }
   Consignment { schedule: Schedule { name: "MV Mabuhay", arrival, stage } }
 }
 
-// Returns whether the rules let `user_id` make this edit. Cora is the specialist.
+fn box_of(owner: Str, stage: Stage) -> Private<GiftBox> {
+  Private(owner, GiftBox {
+    recipient: "Lola",
+    currency: "USD",
+    consignment: stage.name,
+    items: [item("soap", 1, 1)],
+  })
+}
+
+// Returns whether the rules let `user_id` make this edit. Cora is the specialist, and Ana has a
+// box at each stage.
 fn is_allowed(user_id: Str, make_edit: fn(edit State)) -> Bool {
   var before = State {}
   before.rates.put("USD", 50)
-  for stage in Stage.all { before.consignments.put(stage.name, consignment_at(stage)) }
+  for stage in Stage.all {
+    before.consignments.put(stage.name, consignment_at(stage))
+    before.boxes.put(("ana", stage.name), box_of("ana", stage))
+  }
 
   role = if user_id == "cora" { specialist_role } else { 0 }
   var after = copy before, tx = saved_state.fake_tx(user_id, Moment.epoch(), role)
@@ -38,4 +52,18 @@ test "only the specialist schedules consignments, and nobody removes one" {
   expect is_allowed("cora", state => state.consignments.put("sailed", consignment_at(:open)))
   expect not is_allowed("ana", state => state.consignments.put("sailed", consignment_at(:open)))
   expect not is_allowed("cora", state => state.consignments.remove("open"))
+}
+
+test "senders change only their own boxes" {
+  expect is_allowed("ana", state => state.boxes.remove(("ana", "open")))
+  expect not is_allowed(each("ben", "cora"), state => state.boxes.remove(("ana", "open")))
+  expect not is_allowed("ben", state => state.boxes.put(("ben", "new"), box_of("ana", :open)))
+}
+
+test "the boxes of a consignment that has sailed don't change" {
+  stage = each(Stage.sailed, Stage.arrived)
+  expect is_allowed("ana", state => state.boxes.put(("ana", "new"), box_of("ana", :open)))
+  expect not is_allowed("ana", state => state.boxes.put(("ana", "new"), box_of("ana", stage)))
+  expect not is_allowed("ana", state => state.boxes.put(("ana", stage.name), box_of("ana", :open)))
+  expect not is_allowed("ana", state => state.boxes.remove(("ana", stage.name)))
 }

@@ -1,0 +1,61 @@
+import server/scenarios { kill, start }
+import ./main { with_server }
+import ./scenes { add_box, add_consignment, box_json, change_schedule, item, open_office, sign_up }
+
+with scenarios
+
+test "a box is saved as it was declared, and survives a crash" {
+  with_server(() => {
+    (cora, ana) = (open_office(), sign_up("ana"))
+    ship = add_consignment(cora, "2027-12-20")
+    items = [item("Soap", 6, 1.255), item("cup", 4, 3, :high, set: "tea set")]
+    id = add_box(ana, ship, items)
+
+    kill()
+    start([])
+    expect ana.get("/boxes/{id}").json_at("items") == json.encode(items)
+    expect ana.get("/boxes").text_at("items.0.consignment") == ship
+    expect sign_up("ben").get("/boxes/{id}").status() == 404
+  })
+}
+
+test "a declaration that can't be valued or booked is refused" {
+  with_server(() => {
+    (cora, ana) = (open_office(), sign_up("ana"))
+    ship = add_consignment(cora, "2027-12-20")
+    good = box_json(ship, [item("soap", 2, 7.5)])
+    id = ana.post("/boxes", good).text_at("id")
+    mistakes = [
+      good.replace("USD", "XYZ"),
+      good.replace(ship, "unknown"),
+      good.replace("7.500", "0"),
+      good.replace("7.500", "7.5001"),
+      good.replace("7.500", "500000000.001"),
+      box_json(ship, []),
+    ]
+
+    for body in mistakes {
+      expect ana.post("/boxes", body).status() == 400
+      expect ana.patch("/boxes/{id}", body).status() == 400
+    }
+  })
+}
+
+test "a box can be unbooked, moved and deleted only until it sails" {
+  with_server(() => {
+    (cora, ana) = (open_office(), sign_up("ana"))
+    (early, late) = (add_consignment(cora, "2027-06-01"), add_consignment(cora, "2027-12-20"))
+    soap = [item("soap", 2, 1)]
+    (id, spare) = (add_box(ana, late, soap), add_box(ana, late, soap))
+    expect not ana.patch("/boxes/{id}", `{"consignment":null}`).contains(late)
+    expect ana.patch("/boxes/{id}", box_json(early, soap)).text_at("consignment") == early
+
+    change_schedule(cora, early, `{"stage":"sailed"}`)
+    expect ana.patch("/boxes/{id}", box_json(late, soap)).text_at("error") == "sailed"
+    expect ana.patch("/boxes/{spare}", box_json(early, soap)).text_at("error") == "sailed"
+    expect ana.post("/boxes", box_json(early, soap)).text_at("error") == "sailed"
+    expect ana.delete("/boxes/{id}").text_at("error") == "sailed"
+    expect ana.delete("/boxes/{spare}").status() == 204
+    expect ana.get("/boxes").int_at("items.size") == 1
+  })
+}

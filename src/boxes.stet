@@ -1,0 +1,35 @@
+// A box, as its sender declares it.
+import json { Json }
+import unicode
+import ./limits { Label }
+import ./money { Amount, Currency, Foreign }
+
+pub type Description = Text
+  where not unicode.trim(it).is_empty() and it.char_count() <= 200, "must have 1 to 200 characters"
+
+pub type Quantity = Int where 1 <= it <= 10_000
+
+// How much an item matters to its sender, from most to least.
+pub type Priority = high | normal | low
+
+// Items of one shipment that name the same `set` travel together or not at all.
+pub data Item {
+  description: Description,
+  kind: Label,
+  quantity: Quantity,
+  unit_value: Amount,
+  priority: Priority = :normal,
+  set: Label? = none,
+}
+
+pub Item is Json
+
+pub type Items = List<Item> where 1 <= it.size <= 200
+
+// A box with no consignment is waiting for a later one, and counts against nothing.
+pub data GiftBox { recipient: Description, currency: Currency, consignment: Text?, items: Items }
+pub GiftBox is Json
+
+pub fn GiftBox.declared_value(self) -> Foreign {
+  @items.sum(item => item.unit_value * item.quantity)
+}
