@@ -17,8 +17,11 @@ pub type Currency = Text
 
 pub const home_currency: Currency = "PHP"
 
+// What one item is worth.
+pub type UnitPesos = Pesos where 0 < it <= 1_000_000_000_000
+
 // Rounds up to the centavo, so that a value is never understated.
-pub fn to_pesos(amount: Amount, rate: Rate) -> Pesos {
+pub fn to_pesos(amount: Amount, rate: Rate) -> UnitPesos {
   // The exact product is in billionths of a peso.
   claim (result.units - 1) * 10_000_000 < amount.units * rate.units <= result.units * 10_000_000
 

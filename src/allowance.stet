@@ -1,0 +1,116 @@
+// What's left of a sender's allowance, and whether one shipment is within it.
+import json { Json }
+import unicode
+import ./boxes { Priority }
+import ./limits { Count, Limits, YearlyValue }
+import ./money { Pesos, UnitPesos }
+
+pub type Pieces = Int where 0 <= it <= 10_000
+
+// An item as customs counts it. The value is in pesos, and `kind` and `set` are name keys.
+pub data Line {
+  kind: Text,
+  set: Text?,
+  priority: Priority,
+  quantity: Pieces,
+  unit_value: UnitPesos,
+}
+
+pub fn Line.value(self) -> Pesos { @unit_value * @quantity }
+
+pub type Total = Pesos where it >= 0
+
+// What some of a sender's shipments in one year add up to.
+pub data Usage { shipments: Size = 0, value: Total = 0 }
+pub Usage is Json
+
+// What the next shipment may use. `quantities` is by the name key of a kind.
+pub data Allowance {
+  shipments: Count,
+  value: YearlyValue,
+  quantities: Map<Text, Count>,
+  other_quantity: Count,
+}
+
+pub fn Allowance.after(used: Usage, limits: Limits) -> Allowance {
+  claim (result.shipments > 0) == (used.shipments + 1 <= limits.shipments_per_year)
+  claim every centavos: Int {
+    if centavos > 0 {
+      (centavos <= result.value.units) == (used.value.units + centavos <= limits.yearly_value.units)
+    }
+  }
+
+  Allowance {
+    shipments: max(limits.shipments_per_year - used.shipments, 0),
+    value: max(limits.yearly_value - used.value, 0),
+    quantities: Map.of(limits.kinds, limit => (unicode.name_key(limit.kind), limit.quantity)),
+    other_quantity: limits.quantity_per_kind,
+  }
+}
+
+pub fn Allowance.quantity_of(self, kind: Str) -> Count {
+  @quantities.get(kind) else @other_quantity
+}
+
+pub spec fn centavos_in(lines: [Line]) -> Int {
+  lines.sum(line => line.unit_value.units * line.quantity)
+}
+
+pub spec fn pieces_of(lines: [Line], kind: Str) -> Int {
+  lines.sum(line => if line.kind == kind { line.quantity } else { 0 })
+}
+
+// Sending nothing doesn't count as a shipment.
+pub spec fn is_within(lines: [Line], allowance: Allowance) -> Bool {
+  (allowance.shipments > 0 or every line in lines { line.quantity == 0 })
+    and centavos_in(lines) <= allowance.value.units
+    and every kind: Text { pieces_of(lines, kind) <= allowance.quantity_of(kind) }
+}
+
+pub data ValueExcess { declared: Pesos, allowed: Pesos }
+pub data QuantityExcess { kind: Text, declared: Int, allowed: Int }
+pub type Excess = shipments | value(ValueExcess) | quantity(QuantityExcess)
+pub Excess is Json { tag = :member("limit") }
+
+// Returns each limit that a shipment of these lines would break.
+pub fn Allowance.excesses(self, lines: [Line]) -> List<Excess> {
+  claim result.is_empty() == is_within(lines, self)
+
+  var excesses = List<Excess>()
+  if @shipments == 0 and lines.any(line => line.quantity > 0) { excesses.push(:shipments) }
+
+  value = value_of(lines)
+  if value > @value {
+    excesses.push(:value(ValueExcess { declared: value, allowed: @value }))
+  }
+
+  excesses + @quantity_excesses(lines)
+}
+
+fn Allowance.quantity_excesses(self, lines: [Line]) -> List<Excess> {
+  claim result.is_empty() == every kind: Text { pieces_of(lines, kind) <= @quantity_of(kind) }
+
+  var excesses = List<Excess>()
+  for kind, declared in count_kinds(lines) {
+    allowed = @quantity_of(kind)
+    if declared > allowed {
+      excesses.push(:quantity(QuantityExcess { kind, declared, allowed }))
+    }
+  }
+
+  excesses
+}
+
+pub fn value_of(lines: [Line]) -> Total {
+  claim result.units == centavos_in(lines)
+
+  lines.sum(line => line.value())
+}
+
+fn count_kinds(lines: [Line]) -> Map<Text, Int> {
+  claim every kind: Text { (result.get(kind) else 0) == pieces_of(lines, kind) }
+
+  var counts = Map<Text, Int>()
+  for line in lines { counts.get_or_insert(line.kind, 0) += line.quantity }
+  counts
+}
