@@ -3,7 +3,7 @@ import error
 import server/http
 import server/private_rows { Private, Reader }
 import server/saved_state { Tx }
-import ./boxes { GiftBox }
+import ./boxes { GiftBox, SavedBox }
 import ./state { State }
 
 // The right to read one sender's boxes.
@@ -36,4 +36,11 @@ pub fn Viewer.open(self, stored: Private<GiftBox>) -> GiftBox {
 // Someone else's box gets 404, as if it didn't exist.
 pub fn Viewer.box(self, state: State, id: Str) -> GiftBox {
   @open(error.found(state.boxes.get(@key(id))))
+}
+
+// Returns all of the sender's boxes, oldest first.
+pub fn Viewer.boxes(self, state: State) -> List<SavedBox> {
+  state.boxes.all()
+    .under(@sender())
+    .map(row => SavedBox { id: row.key().1, box: @open(row.value()) })
 }

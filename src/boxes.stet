@@ -30,6 +30,8 @@ pub type Items = List<Item> where 1 <= it.size <= 200
 pub data GiftBox { recipient: Description, currency: Currency, consignment: Text?, items: Items }
 pub GiftBox is Json
 
+pub data SavedBox { id: Text, box: GiftBox }
+
 pub fn GiftBox.declared_value(self) -> Foreign {
   @items.sum(item => item.unit_value * item.quantity)
 }

@@ -15,6 +15,7 @@ import ./accounts
 import ./box_routes
 import ./consignment_routes
 import ./customs_routes
+import ./shipment_routes
 import ./state { database, specialist_role }
 
 // These are the only ways to look inside a saved box.
@@ -29,6 +30,7 @@ fn add_routes(edit router: http.Router<Text>) {
   customs_routes.add_routes(edit router)
   consignment_routes.add_routes(edit router)
   box_routes.add_routes(edit router)
+  shipment_routes.add_routes(edit router)
   router.health("/healthz", () => true)
 }
 

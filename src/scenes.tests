@@ -1,6 +1,6 @@
 // Steps for the tests that run the real server on a simulated network, disk and clock.
 import json
-import server/scenarios { TestClient, anonymous, as_user }
+import server/scenarios { Reply, TestClient, anonymous, as_user }
 import ./boxes { Item, Priority, Quantity }
 import ./limits { Label }
 import ./money { Amount }
@@ -59,4 +59,8 @@ pub fn box_json(consignment: Str, items: [Item]) -> Text {
 
 pub fn add_box(sender: TestClient, consignment: Str, items: [Item]) -> Text {
   sender.post("/boxes", box_json(consignment, items)).text_at("id")
+}
+
+pub fn shipment(sender: TestClient, consignment: Str) -> Reply {
+  sender.get("/consignments/{consignment}/shipment")
 }

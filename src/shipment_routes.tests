@@ -1,0 +1,96 @@
+// The yearly value in these tests is 150,000 pesos, which is 3,000 dollars.
+import server/scenarios
+import ./main { with_server }
+import ./scenes {
+  add_box, add_consignment, box_json, change_schedule, item, open_office, shipment, sign_up,
+  usual_limits,
+}
+
+with scenarios
+
+test "one sender's boxes in a consignment are one shipment, whatever their currency" {
+  with_server(() => {
+    (cora, ana, ben) = (open_office(), sign_up("ana"), sign_up("ben"))
+    ship = add_consignment(cora, "2027-12-20")
+    for kind in ["phone", "PHONE", " Phone "] { _ = add_box(ana, ship, [item(kind, 1, 100)]) }
+    _ = ana.post("/boxes", box_json(ship, [item("soap", 2, 30.25)]).replace("USD", "PHP"))
+    expect shipment(ben, ship).status() == 404
+    _ = add_box(ben, ship, [item("phone", 2, 100)])
+
+    expect ana.get("/allowance/2027").json_at("used") == `{"shipments":1,"value":15060.50}`
+    expect shipment(ana, ship).int_at("boxes.size") == 4
+    expect shipment(ana, ship).json_at("excesses")
+      == `[{"limit":"quantity","kind":"phone","declared":3,"allowed":2}]`
+    expect shipment(ben, ship).json_at("within_limits") == "true"
+  })
+}
+
+test "the fourth shipment of a year is over, until an earlier one is unbooked" {
+  with_server(() => {
+    (cora, ana) = (open_office(), sign_up("ana"))
+    ships = List.filled_by(4, _ => add_consignment(cora, "2027-12-31"))
+    ids = ships.map(ship => add_box(ana, ship, [item("soap", 1, 1)]))
+    expect shipment(ana, ships[2]).json_at("excesses") == "[]"
+    expect shipment(ana, ships[3]).json_at("excesses") == `[{"limit":"shipments"}]`
+
+    _ = ana.patch("/boxes/{ids[0]}", `{"consignment":null}`)
+    expect shipment(ana, ships[3]).json_at("excesses") == "[]"
+  })
+}
+
+test "a delay moves a shipment into the next year, and under that year's limits" {
+  with_server(() => {
+    (cora, ana) = (open_office(), sign_up("ana"))
+    _ = cora.put("/limits/2028", usual_limits.replace("150000", "120000"))
+    ships = ["2027-06-01", "2027-12-31", "2028-03-01"].map(day => add_consignment(cora, day))
+    for ship in ships { _ = add_box(ana, ship, [item("laptop", 1, 2_000)]) }
+    expect shipment(ana, ships[1]).json_at("excesses.0.allowed") == "50000.00"
+    expect shipment(ana, ships[2]).json_at("within_limits") == "true"
+
+    change_schedule(cora, ships[1], `{"arrival":"2028-01-01"}`)
+    expect shipment(ana, ships[1]).json_at("within_limits") == "true"
+    expect shipment(ana, ships[2]).json_at("excesses.0.allowed") == "20000.00"
+    expect ana.get("/allowance/2027").json_at("left") == `{"shipments":2,"value":50000.00}`
+    expect ana.get("/allowance/2028").json_at("used") == `{"shipments":2,"value":200000.00}`
+    expect ana.get("/allowance/9999").json_at("left") == `{"shipments":3,"value":120000.00}`
+  })
+}
+
+test "a shipment at sea keeps its allowance when an open one will arrive before it" {
+  with_server(() => {
+    (cora, ana) = (open_office(), sign_up("ana"))
+    (open, at_sea) = (add_consignment(cora, "2028-01-10"), add_consignment(cora, "2027-12-20"))
+    for ship in [open, at_sea] { _ = add_box(ana, ship, [item("laptop", 1, 2_000)]) }
+
+    change_schedule(cora, at_sea, `{"stage":"sailed","arrival":"2028-02-01"}`)
+    expect shipment(ana, at_sea).json_at("within_limits") == "true"
+    expect shipment(ana, open).json_at("within_limits") == "false"
+  })
+}
+
+test "a shipment follows the exchange rate until it arrives" {
+  with_server(() => {
+    (cora, ana) = (open_office(), sign_up("ana"))
+    ship = add_consignment(cora, "2027-02-01")
+    _ = add_box(ana, ship, [item("soap", 1, 1)])
+    _ = cora.put("/rates/USD", `{"pesos":55}`)
+    expect shipment(ana, ship).json_at("value") == "55.00"
+
+    change_schedule(cora, ship, `{"stage":"arrived"}`)
+    _ = cora.put("/rates/USD", `{"pesos":60}`)
+    change_schedule(cora, ship, `{"arrival":"2027-02-02"}`)
+    expect shipment(ana, ship).json_at("value") == "55.00"
+
+    change_schedule(cora, ship, `{"stage":"sailed"}`)
+    expect shipment(ana, ship).json_at("value") == "60.00"
+  })
+}
+
+test "a shipment in a year without limits isn't cleared" {
+  with_server(() => {
+    (cora, ana) = (open_office(), sign_up("ana"))
+    ship = add_consignment(cora, "2026-12-31")
+    _ = add_box(ana, ship, [item("soap", 1, 1)])
+    expect shipment(ana, ship).text_at("error") == "no_limits"
+  })
+}
