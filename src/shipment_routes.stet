@@ -11,6 +11,7 @@ import ./consignments { Stage }
 import ./money { Pesos }
 import ./shipments { Assessment, assess, assess_year }
 import ./state { database }
+import ./suggestions { SuggestionView, suggest }
 
 pub fn add_routes(edit router: http.Router<Text>) {
   router.read("GET /allowance/:year", show_year)
@@ -43,11 +44,13 @@ fn summarize(assessment: Assessment) -> Summary {
   }
 }
 
-data ShipmentView is Json { summary: Flat<Summary>, boxes: List<BoxView> }
+data ShipmentView { summary: Flat<Summary>, suggestion: SuggestionView?, boxes: List<BoxView> }
+ShipmentView is Json { writes_null = true }
 
 fn view(assessment: Assessment) -> ShipmentView {
   ShipmentView {
     summary: Flat(summarize(assessment)),
+    suggestion: suggest(assessment)?.view(),
     boxes: assessment.shipment.boxes.map(saved => box_routes.view(saved.id, saved.box)),
   }
 }
