@@ -2,7 +2,9 @@
 import server/access_test { Customer }
 import server/request_search
 import server/scenarios
-import ./scenes { add_box, add_consignment, item, log_in, open_office, server_settings, sign_up }
+import ./scenes {
+  add_box, add_consignment, follow, item, log_in, open_office, server_settings, shipment, sign_up,
+}
 
 pub fn with_server(scene: fn()) { scenarios.run(main, settings: server_settings, scene) }
 
@@ -10,7 +12,10 @@ fn set_up_customer(name: Str) -> Customer {
   cora = open_office()
   ship = add_consignment(cora, "2027-12-20")
   (sender, spare) = (sign_up(name), log_in(name))
-  _ = add_box(sender, ship, [item("phone", 3, 100), item("{name} soap", 1, 2)])
+  items = [item("phone", 3, 100), item("{name} soap", 1, 2)]
+  _ = add_box(sender, ship, items)
+  _ = follow(sender, ship, shipment(sender, ship).text_at("suggestion.id"))
+  _ = add_box(sender, ship, items)
   Customer {
     people: [sender],
     staff: [cora],

@@ -64,3 +64,8 @@ pub fn add_box(sender: TestClient, consignment: Str, items: [Item]) -> Text {
 pub fn shipment(sender: TestClient, consignment: Str) -> Reply {
   sender.get("/consignments/{consignment}/shipment")
 }
+
+pub fn follow(sender: TestClient, consignment: Str, suggestion: Str) -> Reply {
+  body = json.object().put("suggestion", suggestion).finish()
+  sender.post("/consignments/{consignment}/shipment/hold", body)
+}

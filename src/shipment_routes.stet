@@ -1,21 +1,24 @@
-// The routes that check shipments against the allowance.
+// The routes that check shipments against the allowance, and follow suggestions.
+import error
 import format { Flat }
 import json { Json }
 import time { Date, Year }
-import server/http { Request, SignedIn }
+import server/http { Request, Response, SignedIn }
 import server/verbs { Verbs }
 import ./access
 import ./allowance { Allowance, Excess, Usage, value_of }
 import ./box_routes { BoxView }
+import ./boxes { SavedBox }
 import ./consignments { Stage }
 import ./money { Pesos }
 import ./shipments { Assessment, assess, assess_year }
-import ./state { database }
+import ./state { State, database }
 import ./suggestions { SuggestionView, suggest }
 
 pub fn add_routes(edit router: http.Router<Text>) {
   router.read("GET /allowance/:year", show_year)
   router.read("GET /consignments/:id/shipment", show_own)
+  router.write("POST /consignments/:id/shipment/hold", follow_suggestion)
 }
 
 data Summary is Json {
@@ -57,6 +60,42 @@ fn view(assessment: Assessment) -> ShipmentView {
 
 fn show_own(caller: SignedIn<Text>, request: Request, id: Str) -> ShipmentView {
   database.read(request, state => view(assess(state, access.viewer_for(caller).boxes(state), id)))
+}
+
+data Approval is Json { suggestion: Text }
+data HeldBoxes is Json { held_boxes: List<Text> }
+
+// The suggestion is worked out again inside the change, since a box, a rate, a limit or an arrival
+// may have changed since the sender saw it.
+fn follow_suggestion(
+  caller: SignedIn<Text>,
+  request: Request,
+  id: Str,
+  approval: Approval,
+) -> Response {
+  database.write(request, caller, (state, tx) => {
+    viewer = access.writer_for(tx)
+    suggestion = suggest(assess(state, viewer.boxes(state), id)) else fail out_of_date()
+    if suggestion.view().id != approval.suggestion { fail out_of_date() }
+
+    held_boxes = suggestion.follow(edit state, edit tx)
+    confirm_within_limits(state, viewer.boxes(state), id)
+    http.json_of(200, HeldBoxes { held_boxes })
+  })
+}
+
+fn out_of_date() -> error.Error {
+  error.conflict("That suggestion is out of date. Look at the shipment again.", code: "out_of_date")
+}
+
+// The planner's proof is about lines. This covers the way from those back to the saved boxes.
+fn confirm_within_limits(state: State, boxes: [SavedBox], consignment_id: Str) {
+  if not boxes.any(saved => saved.box.consignment == consignment_id) { return }
+
+  Assessment { allowance, lines, .. } = assess(state, boxes, consignment_id)
+  if not allowance.excesses(lines).is_empty() {
+    panic("a suggestion left its shipment over a limit")
+  }
 }
 
 data YearView is Json { used: Usage, left: Usage, shipments: List<Summary> }

@@ -2,11 +2,14 @@
 import codec
 import json { Json }
 import sha256
+import server/private_rows { Private }
+import server/saved_state { Tx }
 import ./allowance { Pieces, is_within, value_of }
-import ./boxes { Item, SavedBox }
+import ./boxes { GiftBox, Item, SavedBox }
 import ./money { Currency, Pesos }
 import ./planner { choose_cargo }
 import ./shipments { Assessment }
+import ./state { State }
 
 // The items of one box, divided between those that travel and those that wait.
 pub data Split { sent: List<Item> = [], held: List<Item> = [] }
@@ -70,6 +73,27 @@ spec fn pieces_like(items: [Item], sample: Item) -> Int {
   } else {
     0
   })
+}
+
+// Moves what's held from each box into one for the same recipient, on no consignment, and returns
+// the ids of those. A box that's held whole keeps its id.
+pub fn Suggestion.follow(self, edit state: State, edit tx: Tx) -> List<Text> {
+  var held_ids = List<Text>()
+  for repacking in @repackings {
+    Repacking { saved, split } = repacking
+    var held_id = copy saved.id
+    if not split.sent.is_empty() {
+      lighter = GiftBox { ..saved.box, items: split.sent }
+      state.boxes.put((tx.user_id, saved.id), Private(tx.user_id, lighter))
+      held_id = tx.new_id()
+    }
+
+    held = GiftBox { ..saved.box, consignment: none, items: split.held }
+    state.boxes.put((tx.user_id, held_id), Private(tx.user_id, held))
+    held_ids.push(held_id)
+  }
+
+  held_ids
 }
 
 // Each item's quantity is how many of it to take out.

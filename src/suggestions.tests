@@ -1,7 +1,10 @@
 // The yearly value in these tests is 150,000 pesos, which is 3,000 dollars.
-import server/scenarios
+import tasks
+import server/scenarios { TestClient }
 import ./main { with_server }
-import ./scenes { add_box, add_consignment, change_schedule, item, open_office, shipment, sign_up }
+import ./scenes {
+  add_box, add_consignment, change_schedule, follow, item, open_office, shipment, sign_up,
+}
 
 with scenarios
 
@@ -49,5 +52,100 @@ test "a shipment that has sailed is shown as over, with nothing to hold" {
 
     reply = shipment(ana, ship)
     expect reply.json_at("within_limits") == "false" and reply.json_at("suggestion") == "null"
+  })
+}
+
+// The quantity of the first item in each of the sender's boxes, newest first.
+fn quantities(sender: TestClient) -> List<Int> {
+  page = sender.get("/boxes")
+  List.filled_by(page.int_at("items.size"), at => page.int_at("items.{at}.items.0.quantity"))
+}
+
+test "held items wait in a box of their own, as declared, for a later consignment" {
+  with_server(() => {
+    (cora, ana) = (open_office(), sign_up("ana"))
+    (ship, later) = (add_consignment(cora, "2027-12-20"), add_consignment(cora, "2028-02-01"))
+    mixed = add_box(ana, ship, [item("phone", 3, 999.995), item("soap", 2, 1)])
+    whole = add_box(ana, ship, [item("tv", 1, 1_500, :low)])
+    held = follow(ana, ship, shipment(ana, ship).text_at("suggestion.id"))
+
+    after = shipment(ana, ship)
+    expect after.json_at("within_limits") == "true" and after.int_at("boxes.size") == 1
+    expect after.text_at("boxes.0.id") == mixed and held.text_at("held_boxes.1") == whole
+    expect after.json_at("boxes.0.items")
+      == json.encode([item("phone", 2, 999.995), item("soap", 2, 1)])
+
+    booking = json.object().put("consignment", later).finish()
+    for at in 0..2 {
+      _ = ana.patch("/boxes/{held.text_at("held_boxes.{at}")}", booking)
+    }
+
+    next = shipment(ana, later)
+    expect next.json_at("boxes.0.items") == json.encode([item("tv", 1, 1_500, :low)])
+    expect next.json_at("boxes.1.items") == json.encode([item("phone", 1, 999.995)])
+    expect next.text_at("boxes.1.recipient") == "Lola Nena" and next.json_at("value") == "124999.75"
+  })
+}
+
+test "a fourth shipment is held entirely, and then isn't counted" {
+  with_server(() => {
+    (cora, ana) = (open_office(), sign_up("ana"))
+    ships = List.filled_by(4, _ => add_consignment(cora, "2027-12-31"))
+    for ship in ships { _ = add_box(ana, ship, [item("soap", 1, 1)]) }
+
+    expect follow(ana, ships[3], shipment(ana, ships[3]).text_at("suggestion.id")).status() == 200
+    expect shipment(ana, ships[3]).status() == 404
+    expect ana.get("/allowance/2027").int_at("used.shipments") == 3
+    expect quantities(ana) == [1, 1, 1, 1]
+  })
+}
+
+test "a suggestion that's out of date changes nothing" {
+  with_server(() => {
+    (cora, ana) = (open_office(), sign_up("ana"))
+    ship = add_consignment(cora, "2027-12-20")
+    _ = add_box(ana, ship, [item("watch", 7, 500)])
+    first = shipment(ana, ship).text_at("suggestion.id")
+    _ = cora.put("/rates/USD", `{"pesos":51}`)
+    expect follow(ana, ship, first).text_at("error") == "out_of_date"
+
+    second = shipment(ana, ship).text_at("suggestion.id")
+    change_schedule(cora, ship, `{"stage":"sailed"}`)
+    expect follow(ana, ship, second).text_at("error") == "out_of_date"
+    expect quantities(ana) == [7]
+  })
+}
+
+test "following twice while the ship sails holds the items once, or not at all" {
+  with_server(() => {
+    (cora, ana) = (open_office(), sign_up("ana"))
+    ship = add_consignment(cora, "2027-12-20")
+    _ = add_box(ana, ship, [item("phone", 3, 100)])
+    suggestion = shipment(ana, ship).text_at("suggestion.id")
+    (first, second, _) = simulate(
+      only: [],
+      () => tasks.all(
+        () => follow(ana, ship, suggestion).status(),
+        () => follow(ana, ship, suggestion).status(),
+        () => change_schedule(cora, ship, `{"stage":"sailed"}`),
+      ),
+    )
+
+    expect (first, second) is (200, 409) | (409, 200) | (409, 409)
+    if first == second { expect quantities(ana) == [3] } else { expect quantities(ana) == [1, 2] }
+  })
+}
+
+test "whatever fails while a suggestion is followed, no item is lost or held twice" {
+  with_server(() => {
+    (cora, ana) = (open_office(), sign_up("ana"))
+    ship = add_consignment(cora, "2027-12-20")
+    _ = add_box(ana, ship, [item("phone", 3, 100)])
+    suggestion = shipment(ana, ship).text_at("suggestion.id")
+    reply = simulate(() => follow(ana, ship, suggestion))
+    expect quantities(ana) == [1, 2] or (reply.end is not :status(200) and quantities(ana) == [3])
+
+    _ = follow(ana, ship, suggestion)
+    expect quantities(ana) == [1, 2]
   })
 }
