@@ -22,6 +22,11 @@ pub fn writer_for(tx: Tx) -> Viewer {
   Viewer { reader: private_rows.read_as(tx.user_id) }
 }
 
+// The specialist may read any sender's boxes.
+pub fn inspector_for(_specialist: http.Staff<Text>, sender: Str) -> Viewer {
+  Viewer { reader: private_rows.read_as(sender) }
+}
+
 pub fn Viewer.sender(self) -> Str { @reader.owner }
 
 pub fn Viewer.key(self, box_id: Str) -> (Text, Text) { (@sender(), box_id) }

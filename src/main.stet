@@ -22,6 +22,7 @@ import ./state { database, specialist_role }
 claim never uses private_rows.read_as except [
   access.viewer_for,
   access.writer_for,
+  access.inspector_for,
   state.State.rules,
 ]
 

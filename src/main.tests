@@ -24,6 +24,8 @@ fn set_up_customer(name: Str) -> Customer {
       "PUT /rates/:currency",
       "POST /consignments",
       "PATCH /consignments/:id",
+      "GET /consignments/:id/senders",
+      "GET /consignments/:id/senders/:sender",
     ],
     leavers: [(spare, spare.new_request("POST", "/logout", ""))],
   }

@@ -3,7 +3,7 @@ import error
 import format { Flat }
 import json { Json }
 import time { Date, Year }
-import server/http { Request, Response, SignedIn }
+import server/http { Request, Response, SignedIn, Staff }
 import server/verbs { Verbs }
 import ./access
 import ./allowance { Allowance, Excess, Usage, value_of }
@@ -11,6 +11,7 @@ import ./box_routes { BoxView }
 import ./boxes { SavedBox }
 import ./consignments { Stage }
 import ./money { Pesos }
+import ./paging { Page, PageQuery }
 import ./shipments { Assessment, assess, assess_year }
 import ./state { State, database }
 import ./suggestions { SuggestionView, suggest }
@@ -19,6 +20,8 @@ pub fn add_routes(edit router: http.Router<Text>) {
   router.read("GET /allowance/:year", show_year)
   router.read("GET /consignments/:id/shipment", show_own)
   router.write("POST /consignments/:id/shipment/hold", follow_suggestion)
+  router.read("GET /consignments/:id/senders", list_senders)
+  router.read("GET /consignments/:id/senders/:sender", inspect)
 }
 
 data Summary is Json {
@@ -110,5 +113,39 @@ fn show_year(caller: SignedIn<Text>, request: Request, year: Year) -> YearView {
       left: Usage { shipments: left.shipments, value: left.value },
       shipments: assessments.map(summarize),
     }
+  })
+}
+
+data SenderView is Json { sender: Text, name: Text, summary: Flat<Summary> }
+
+fn list_senders(
+  caller: Staff<Text>,
+  request: Request,
+  id: Str,
+  query: PageQuery,
+) -> Page<SenderView> {
+  (summaries, next) = database.read(request, state => {
+    _ = error.found(state.consignments.get(id))
+    var senders = state.senders_in(id, query.from, query.limit + 1)
+    next_sender = if senders.size > query.limit { senders.pop() } else { none }
+    checked = senders.map(sender => {
+      boxes = access.inspector_for(caller, sender).boxes(state)
+      (sender, summarize(assess(state, boxes, id)))
+    })
+
+    (checked, next_sender)
+  })
+
+  items = summaries.map(((sender, summary)) => {
+    member = database.members().get(sender) else panic("an account is never removed")
+    SenderView { sender, name: member.name, summary: Flat(summary) }
+  })
+
+  Page { items, next }
+}
+
+fn inspect(caller: Staff<Text>, request: Request, id: Str, sender: Str) -> ShipmentView {
+  database.read(request, state => {
+    view(assess(state, access.inspector_for(caller, sender).boxes(state), id))
   })
 }

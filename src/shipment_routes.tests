@@ -94,3 +94,24 @@ test "a shipment in a year without limits isn't cleared" {
     expect shipment(ana, ship).text_at("error") == "no_limits"
   })
 }
+
+test "the specialist sees each sender in a consignment once, and what they should hold" {
+  with_server(() => {
+    (cora, ana, ben) = (open_office(), sign_up("ana"), sign_up("ben"))
+    (ship, other) = (add_consignment(cora, "2027-12-20"), add_consignment(cora, "2027-12-21"))
+    for sender in [ana, ben, ana] { _ = add_box(sender, ship, [item("phone", 2, 100)]) }
+    _ = add_box(sign_up("dan"), other, [item("soap", 1, 1)])
+
+    path = "/consignments/{ship}/senders"
+    first = cora.get("{path}?limit=1")
+    second = cora.get("{path}?limit=1&from={first.text_at("next")}")
+    expect first.text_at("items.0.name") == "ana"
+      and first.json_at("items.0.within_limits") == "false"
+    expect second.text_at("items.0.name") == "ben" and second.json_at("next") == "null"
+    expect cora.get(path).int_at("items.size") == 2
+
+    anas_path = "{path}/{first.text_at("items.0.sender")}"
+    expect cora.get(anas_path).body == shipment(ana, ship).body
+    expect ben.get(path).status() == 403 and ben.get(anas_path).status() == 403
+  })
+}

@@ -43,6 +43,17 @@ pub fn State.current_rate(self, currency: Str) -> Rate? {
   if currency == home_currency { 1 } else { @rates.get(currency) }
 }
 
+// Returns the first `limit` senders with a box in a consignment whose ids are `start` or later.
+pub fn State.senders_in(self, consignment_id: Str, start: Str, limit: Int) -> List<Text> {
+  var senders = List<Text>()
+  for row in @boxes.all_with_key(it => it.consignment, consignment_id).from(start) {
+    if senders.size == limit { break }
+    senders.push_unique(row.key().0)
+  }
+
+  senders
+}
+
 // Whether a box with this booking is still at the warehouse.
 fn State.is_ashore(self, consignment: Text?) -> Bool {
   id = consignment else return true
