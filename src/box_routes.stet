@@ -11,7 +11,9 @@ import ./money { Currency, max_amount }
 import ./paging { Page, PageQuery }
 import ./state { State, database }
 
-const max_boxes_per_sender = 500
+// Checking a shipment reads all of its sender's boxes, so these bound its time and memory.
+const max_boxes_per_sender = 1_000
+const max_items_per_sender = 10_000
 
 pub fn add_routes(edit router: http.Router<Text>) {
   router.read("GET /boxes", list)
@@ -101,5 +103,9 @@ fn check_not_sailed(state: State, box: GiftBox) {
 fn check_quota(state: State, viewer: Viewer) {
   if state.boxes.count_under(viewer.sender()) > max_boxes_per_sender {
     fail error.conflict("You have too many boxes.", code: "too_many_boxes")
+  }
+
+  if viewer.boxes(state).sum(saved => saved.box.items.size) > max_items_per_sender {
+    fail error.conflict("Your boxes list too many items.", code: "too_many_items")
   }
 }

@@ -5,7 +5,7 @@ import ./money { Pesos }
 
 // A short name that a person types, such as a kind of item.
 pub type Label = Text
-  where not unicode.trim(it).is_empty() and it.char_count() <= 60, "must have 1 to 60 characters"
+  where not unicode.trim(it).is_empty() and it.char_count() <= 40, "must have 1 to 40 characters"
 
 pub type Count = Int where 0 <= it <= 1_000_000
 pub type YearlyValue = Pesos where 0 <= it <= 1_000_000_000

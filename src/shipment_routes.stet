@@ -19,9 +19,13 @@ import ./suggestions { SuggestionView, suggest }
 pub fn add_routes(edit router: http.Router<Text>) {
   router.read("GET /allowance/:year", show_year)
   router.read("GET /consignments/:id/shipment", show_own)
-  router.write("POST /consignments/:id/shipment/hold", follow_suggestion)
   router.read("GET /consignments/:id/senders", list_senders)
   router.read("GET /consignments/:id/senders/:sender", inspect)
+
+  // The largest shipment takes about half a second, which is too near the usual limit on a change.
+  router.with(http.Options { cpu: 5s }, group => {
+    group.write("POST /consignments/:id/shipment/hold", follow_suggestion)
+  })
 }
 
 data Summary is Json {

@@ -1,0 +1,104 @@
+#!/usr/bin/env python3
+"""Runs the largest declarations that the limits allow through the built server, and kills it."""
+import http.client
+import json
+import os
+import subprocess
+import time
+
+MAX_BOXES = 1_000
+MAX_ITEMS = 10_000
+MAX_ITEMS_PER_BOX = 200
+PASSWORD = "a long password"
+
+
+def start():
+    env = dict(os.environ, SPECIALIST_NAME="cora", SPECIALIST_PASSWORD=PASSWORD)
+    server = subprocess.Popen([os.environ["PROGRAM"]], env=env, stdout=subprocess.PIPE)
+    assert server.stdout.readline(), "the server didn't start"
+    return server
+
+
+def call(token, method, path, body=None, status=200):
+    headers = {"Content-Type": "application/json"}
+    if token:
+        headers["Authorization"] = f"Bearer {token}"
+    connection = http.client.HTTPConnection("127.0.0.1", int(os.environ["PORT"]), timeout=60)
+    sent = None if body is None else json.dumps(body)
+    began = time.monotonic()
+    connection.request(method, path, sent, headers)
+    reply = connection.getresponse()
+    text = reply.read()
+    connection.close()
+    if status != 201:
+        print(f"{time.monotonic() - began:.2f} s, {len(text)} bytes: {method} {path}")
+    assert reply.status == status, (method, path, reply.status, text[:300])
+    return json.loads(text) if text else None
+
+
+def longest(text, size):
+    """Pads a text with a capital letter that takes four bytes."""
+    return text.rjust(size, "\U00010400")
+
+
+def largest_box(consignment, number, size):
+    """Each item is a kind of its own, and half are in sets. The box has the highest value."""
+    items = [
+        {
+            "description": longest("", 200),
+            "kind": longest(f"{number} {at}", 40),
+            "quantity": 10_000,
+            "unit_value": 0.001 if at % 2 else (200_000_000 // size - 1) / 1_000,
+            "set": None if at % 2 else longest(f"{number // 2} {at}", 40),
+        }
+        for at in range(size)
+    ]
+    recipient = longest("", 200)
+    return {"recipient": recipient, "currency": "XXX", "consignment": consignment, "items": items}
+
+
+def fill_and_follow(cora, ship, name, box_count, refusal):
+    """Fills a new sender's quota and follows the suggestion. Returns their token and what's sent."""
+    token = call(None, "POST", "/join", {"name": name, "password": PASSWORD})["token"]
+    for number in range(box_count):
+        call(token, "POST", "/boxes", largest_box(ship, number, MAX_ITEMS // box_count), 201)
+    assert call(token, "POST", "/boxes", largest_box(ship, 0, 2), 409)["error"] == refusal
+
+    assert call(token, "GET", "/boxes?limit=100")["items"]
+    used = call(token, "GET", "/allowance/2027")["used"]
+    assert used == {"shipments": 1, "value": box_count * 10**12}
+    sender = call(cora, "GET", f"/consignments/{ship}/senders")["items"][-1]["sender"]
+    suggestion = call(cora, "GET", f"/consignments/{ship}/senders/{sender}")["suggestion"]
+
+    # This splits every box, and has to work even though the sender is at the quota.
+    approval = {"suggestion": suggestion["id"]}
+    held = call(token, "POST", f"/consignments/{ship}/shipment/hold", approval)["held_boxes"]
+    assert len(held) == box_count
+    call(token, "DELETE", f"/boxes/{held[0]}", status=204)
+    return token, suggestion["value_after"]
+
+
+server = start()
+try:
+    cora = call(None, "POST", "/login", {"name": "cora", "password": PASSWORD})["token"]
+    kinds = [{"kind": str(number), "quantity": 1} for number in range(1_900)]
+    limits = {"yearly_value": 10**9, "shipments_per_year": 3, "quantity_per_kind": 9_999}
+    call(cora, "PUT", "/limits/2027", dict(limits, kinds=kinds))
+    call(cora, "PUT", "/rates/XXX", {"pesos": 1_000})
+    ship = call(cora, "POST", "/consignments", {"name": "MV", "arrival": "2027-12-20"}, 201)["id"]
+    senders = [
+        fill_and_follow(cora, ship, "ana", MAX_ITEMS // MAX_ITEMS_PER_BOX, "too_many_items"),
+        fill_and_follow(cora, ship, "ben", MAX_BOXES, "too_many_boxes"),
+    ]
+
+    server.kill()
+    server.wait()
+    server = start()
+    for token, value in senders:
+        shipment = call(token, "GET", f"/consignments/{ship}/shipment")
+        assert shipment["within_limits"] and shipment["value"] == value
+
+    server.terminate()
+    assert server.wait(30) == 0
+finally:
+    server.kill()
