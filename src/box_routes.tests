@@ -32,6 +32,7 @@ test "a declaration that can't be valued or booked is refused" {
       good.replace("7.500", "7.5001"),
       good.replace("7.500", "500000000.001"),
       box_json(ship, []),
+      box_json(ship, List.filled(201, item("soap", 1, 1))),
     ]
 
     for body in mistakes {
