@@ -69,25 +69,32 @@ pub State is saved_state.Stored {
     is_specialist = tx.role >= specialist_role
 
     limits_allowed = limits.all_changes(before.limits, (_, _, _) => is_specialist)
-    tx.guard_rule("only the specialist sets limits", limits_allowed)
+    kept_limits_allowed = tx.keeps_rule("only the specialist sets limits", limits_allowed)
+    proved require kept_limits_allowed
 
     rates_allowed = rates.all_changes(before.rates, (_, _, _) => is_specialist)
-    tx.guard_rule("only the specialist sets rates", rates_allowed)
+    kept_rates_allowed = tx.keeps_rule("only the specialist sets rates", rates_allowed)
+    proved require kept_rates_allowed
 
     // A box that was declared in a currency can then always be valued.
     rates_stay = rates.all_changes(before.rates, (_, _, rate) => rate is not none)
-    tx.guard_rule("a currency never loses its rate", rates_stay)
+    kept_rates_stay = tx.keeps_rule("a currency never loses its rate", rates_stay)
+    proved require kept_rates_stay
 
     schedule_allowed = consignments.all_changes(before.consignments, (_, _, _) => is_specialist)
-    tx.guard_rule("only the specialist schedules consignments", schedule_allowed)
+    kept_schedule_allowed =
+      tx.keeps_rule("only the specialist schedules consignments", schedule_allowed)
+    proved require kept_schedule_allowed
 
     consignments_stay =
       consignments.all_changes(before.consignments, (_, _, row) => row is not none)
-    tx.guard_rule("a consignment is never removed", consignments_stay)
+    kept_consignments_stay = tx.keeps_rule("a consignment is never removed", consignments_stay)
+    proved require kept_consignments_stay
 
     own_boxes = boxes.all_changes(before.boxes, ((sender, _), _, _) => sender == tx.user_id)
       and boxes.all_new_values(before.boxes, row => row.owner, owner => owner == tx.user_id)
-    tx.guard_rule("senders change only their own boxes", own_boxes)
+    kept_own_boxes = tx.keeps_rule("senders change only their own boxes", own_boxes)
+    proved require kept_own_boxes
 
     only_ashore = boxes.all_changes(before.boxes, (_, old_row, new_row) => {
       [old_row, new_row].all(row => {
