@@ -19,3 +19,18 @@ SPEC.md leaves these open. Each has the answer that the service gives today.
 5. Nothing is held back that could have gone, or to make room for something that matters less to me.
 6. Only I can change my boxes, nobody can once they've sailed, and no other sender can see them.
 7. Only the customs specialist sets limits, exchange rates and arrivals.
+
+## Other rules
+- A year's limits stay in force until a later year has its own. Changing them checks that year's shipments again, including those that have arrived. A year before any limits gets 409 `no_limits`.
+- The year comes only from the arrival date that the specialist enters, which is the date in the Philippines. An overdue ship doesn't move by itself.
+- A new consignment is open. The specialist may then set any stage, to undo a mistake. Reopening one lets its boxes change again, and leaving `arrived` drops the rates that it kept.
+- A box's currency needs a rate, except PHP. Each piece is converted by itself and rounded up to the centavo, so splitting a box never changes a total.
+- A suggestion keeps items by priority, then the dearest first, then in the order they were declared. It may hold part of an item's quantity, unless the item is in a set. It doesn't search for the fullest possible load.
+- A set is the items of one shipment with the same `set` name, compared as kinds are. It ranks by its most important item, and then by its whole value.
+- A suggestion takes the shipments ahead of it as they're declared now. So if several in a year are over, following the first may leave less to hold from the next.
+- A shipment that has sailed is still checked, but gets no suggestion.
+- Following a suggestion moves what's held from each box into a box for the same recipient, on no consignment. A box that's held whole keeps its id. The sender books those later, and has to book all of a set's boxes together to keep it whole.
+- If what should be held has changed since the sender saw the suggestion, or it has been followed already, following it gets 409 `out_of_date`.
+- A box lists 1 to 200 items, of up to 10,000 pieces each, and is worth at most 1,000,000,000 in its own currency. A value is above zero, with up to three decimal places. A rate is at most 1,000 pesos, with up to six.
+- A kind, a set or a consignment has a name of up to 40 characters. A description or a recipient has up to 200.
+- A sender may keep 1,000 boxes that list 10,000 items, counting past years'. Following a suggestion may go over that, and they then have to delete some before they can save another.
