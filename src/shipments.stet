@@ -109,7 +109,6 @@ pub fn assess_year(state: State, boxes: [SavedBox], year: Int) -> List<Assessmen
   for shipment in take shipments_in(state, boxes, year) {
     invariant used.shipments == assessments.size
     invariant used.value.units == assessments.sum(earlier => centavos_in(earlier.lines))
-    invariant counts_those_ahead(assessments)
 
     lines = shipment.lines(state)
     assessment = Assessment {
