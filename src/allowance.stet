@@ -33,12 +33,7 @@ pub data Allowance {
 }
 
 pub fn Allowance.after(used: Usage, limits: Limits) -> Allowance {
-  claim (result.shipments > 0) == (used.shipments + 1 <= limits.shipments_per_year)
-  claim every centavos: Int {
-    if centavos > 0 {
-      (centavos <= result.value.units) == (used.value.units + centavos <= limits.yearly_value.units)
-    }
-  }
+  claim result.is_left_after(used, limits)
 
   Allowance {
     shipments: max(limits.shipments_per_year - used.shipments, 0),
@@ -46,6 +41,21 @@ pub fn Allowance.after(used: Usage, limits: Limits) -> Allowance {
     quantities: Map.of(limits.kinds, limit => (unicode.name_key(limit.kind), limit.quantity)),
     other_quantity: limits.quantity_per_kind,
   }
+}
+
+pub spec fn Allowance.is_left_after(self, used: Usage, limits: Limits) -> Bool {
+  (@shipments > 0) == (used.shipments + 1 <= limits.shipments_per_year)
+    and every centavos: Int {
+      if centavos > 0 {
+        (centavos <= @value.units) == (used.value.units + centavos <= limits.yearly_value.units)
+      }
+    }
+    and every kind: Text {
+      limits.lists(kind) or @quantity_of(kind) == limits.quantity_per_kind
+    }
+    and if limits.lists_each_kind_once() {
+      every limit in limits.kinds { @quantity_of(unicode.name_key(limit.kind)) == limit.quantity }
+    }
 }
 
 pub fn Allowance.quantity_of(self, kind: Str) -> Count {
@@ -65,6 +75,31 @@ pub spec fn is_within(lines: [Line], allowance: Allowance) -> Bool {
   (allowance.shipments > 0 or every line in lines { line.quantity == 0 })
     and centavos_in(lines) <= allowance.value.units
     and every kind: Text { pieces_of(lines, kind) <= allowance.quantity_of(kind) }
+}
+
+// Whether a shipment of these lines, on top of what's used, keeps to what the specialist entered.
+pub spec fn keeps_limits(lines: [Line], used: Usage, limits: Limits) -> Bool {
+  used.shipments + 1 <= limits.shipments_per_year
+    and used.value.units + centavos_in(lines) <= limits.yearly_value.units
+    and every kind: Text {
+      limits.lists(kind) or pieces_of(lines, kind) <= limits.quantity_per_kind
+    }
+    and every limit in limits.kinds {
+      pieces_of(lines, unicode.name_key(limit.kind)) <= limit.quantity
+    }
+}
+
+// To be within the allowance is to keep to every limit that the specialist entered, or to send
+// nothing.
+pub proof fn within_means_every_limit_is_kept(
+  lines: [Line],
+  allowance: Allowance,
+  used: Usage,
+  limits: Limits,
+) {
+  require allowance.is_left_after(used, limits), limits.lists_each_kind_once()
+  claim is_within(lines, allowance)
+    == (keeps_limits(lines, used, limits) or every line in lines { line.quantity == 0 })
 }
 
 pub data ValueExcess { declared: Pesos, allowed: Pesos }

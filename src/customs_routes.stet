@@ -22,9 +22,9 @@ fn show_limits(_: SignedIn<Text>, request: Request, year: Year) -> Limits {
 }
 
 fn set_limits(caller: Staff<Text>, request: Request, year: Year, limits: Limits) -> Response {
-  if limits.repeats_a_kind() { fail error.bad_request("A kind is listed twice.") }
-
   database.write(request, caller, (state, _) => {
+    if limits.repeats_a_kind() { fail error.bad_request("A kind is listed twice.") }
+
     state.limits.put(year, limits)
     http.json_of(200, limits)
   })

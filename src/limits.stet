@@ -22,5 +22,16 @@ pub data Limits {
 pub Limits is Json
 
 pub fn Limits.repeats_a_kind(self) -> Bool {
+  claim result == not @lists_each_kind_once()
+
   Set.of(@kinds.map(limit => unicode.name_key(limit.kind))).size < @kinds.size
+}
+
+// `State.rules` sees to it that this is true of all limits that are saved.
+pub spec fn Limits.lists_each_kind_once(self) -> Bool {
+  @kinds.all_distinct(limit => unicode.name_key(limit.kind))
+}
+
+pub spec fn Limits.lists(self, kind_key: Str) -> Bool {
+  @kinds.any(limit => unicode.name_key(limit.kind) == kind_key)
 }

@@ -72,6 +72,15 @@ pub State is saved_state.Stored {
     kept_limits_allowed = tx.keeps_rule("only the specialist sets limits", limits_allowed)
     proved require kept_limits_allowed
 
+    // Otherwise one of the two quantities would be ignored.
+    kinds_once = limits.all_changes(before.limits, (_, _, row) => {
+      entered = row else return true
+      not entered.repeats_a_kind()
+    })
+
+    kept_kinds_once = tx.keeps_rule("limits list each kind once", kinds_once)
+    proved require kept_kinds_once
+
     rates_allowed = rates.all_changes(before.rates, (_, _, _) => is_specialist)
     kept_rates_allowed = tx.keeps_rule("only the specialist sets rates", rates_allowed)
     proved require kept_rates_allowed

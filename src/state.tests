@@ -3,6 +3,7 @@
 
 import time
 import ./consignments { Schedule, Stage }
+import ./limits { KindLimit }
 import ./scenes { item }
 
 fn consignment_at(stage: Stage) -> Consignment {
@@ -40,6 +41,15 @@ test "only the specialist sets limits" {
   limits = Limits { yearly_value: 1, shipments_per_year: 1, quantity_per_kind: 1 }
   expect is_allowed("cora", state => state.limits.put(2027, limits))
   expect not is_allowed("ana", state => state.limits.put(2027, limits))
+}
+
+test "limits list each kind once" {
+  var limits = Limits { yearly_value: 1, shipments_per_year: 1, quantity_per_kind: 1 }
+  limits.kinds = [KindLimit { kind: "phone", quantity: 2 }, KindLimit { kind: "tv", quantity: 1 }]
+  expect is_allowed("cora", state => state.limits.put(2027, limits))
+
+  limits.kinds.push(KindLimit { kind: " Phone", quantity: 9 })
+  expect not is_allowed("cora", state => state.limits.put(2027, limits))
 }
 
 test "only the specialist sets rates, and nobody removes one" {
