@@ -40,12 +40,35 @@ pub fn Viewer.open(self, stored: Private<GiftBox>) -> GiftBox {
 
 // Someone else's box gets 404, as if it didn't exist.
 pub fn Viewer.box(self, state: State, id: Str) -> GiftBox {
+  claim if succeeds {
+    stored_box(state, @sender(), id) == result
+  } else {
+    stored_box(state, @sender(), id) is none
+  }
+
   @open(error.found(state.boxes.get(@key(id))))
 }
 
 // Returns all of the sender's boxes, oldest first.
 pub fn Viewer.boxes(self, state: State) -> List<SavedBox> {
-  state.boxes.all()
-    .under(@sender())
-    .map(row => SavedBox { id: row.key().1, box: @open(row.value()) })
+  claim are_boxes_of(result, state, @sender())
+
+  state.boxes.keys_in(:under(@sender())).map(key => {
+    SavedBox { id: key.1, box: @open(state.boxes.get(key) else panic("a listed key has a row")) }
+  })
+}
+
+// What's stored as a sender's box with this id.
+pub spec fn stored_box(state: State, sender: Str, id: Str) -> GiftBox? {
+  stored = try state.boxes.row((sender, id))
+  stored.read(private_rows.read_as(stored.owner))
+}
+
+// Whether these are all of a sender's stored boxes and no others, in the order of their ids.
+pub spec fn are_boxes_of(boxes: [SavedBox], state: State, sender: Str) -> Bool {
+  (every saved in boxes { stored_box(state, sender, saved.id) == saved.box })
+    and (every id: Text {
+      stored_box(state, sender, id) is none or boxes.any(saved => saved.id == id)
+    })
+    and boxes.strictly_sorted((one, other) => one.id < other.id)
 }
