@@ -85,7 +85,11 @@ fn delete(caller: SignedIn<Text>, request: Request, id: Str) -> Response {
 }
 
 fn check_declaration(state: State, box: GiftBox) {
-  _ = error.check_field("currency", state.current_rate(box.currency), "has no exchange rate yet")
+  _ = error.check_field(
+    "currency",
+    state.bulletin().current_rate(box.currency),
+    "has no exchange rate yet",
+  )
 
   // With the quota, this keeps a year's total in pesos far from overflowing.
   if box.declared_value() > max_amount {

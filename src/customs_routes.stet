@@ -18,7 +18,7 @@ pub fn add_routes(edit router: http.Router<Text>) {
 }
 
 fn show_limits(_: SignedIn<Text>, request: Request, year: Year) -> Limits {
-  database.read(request, state => state.limits_in(year))
+  database.read(request, state => state.bulletin().limits_in(year))
 }
 
 fn set_limits(caller: Staff<Text>, request: Request, year: Year, limits: Limits) -> Response {

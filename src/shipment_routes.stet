@@ -66,7 +66,10 @@ fn view(assessment: Assessment) -> ShipmentView {
 }
 
 fn show_own(caller: SignedIn<Text>, request: Request, id: Str) -> ShipmentView {
-  database.read(request, state => view(assess(state, access.viewer_for(caller).boxes(state), id)))
+  database.read(
+    request,
+    state => view(assess(state.bulletin(), access.viewer_for(caller).boxes(state), id)),
+  )
 }
 
 data Approval is Json { suggestion: Text }
@@ -82,7 +85,7 @@ fn follow_suggestion(
 ) -> Response {
   database.write(request, caller, (state, tx) => {
     viewer = access.writer_for(tx)
-    suggestion = suggest(assess(state, viewer.boxes(state), id)) else fail out_of_date()
+    suggestion = suggest(assess(state.bulletin(), viewer.boxes(state), id)) else fail out_of_date()
     if suggestion.view().id != approval.suggestion { fail out_of_date() }
 
     held_boxes = suggestion.follow(edit state, edit tx)
@@ -99,7 +102,7 @@ fn out_of_date() -> error.Error {
 fn confirm_within_limits(state: State, boxes: [SavedBox], consignment_id: Str) {
   if not boxes.any(saved => saved.box.consignment == consignment_id) { return }
 
-  Assessment { allowance, lines, .. } = assess(state, boxes, consignment_id)
+  Assessment { allowance, lines, .. } = assess(state.bulletin(), boxes, consignment_id)
   if not allowance.excesses(lines).is_empty() {
     panic("a suggestion left its shipment over a limit")
   }
@@ -109,9 +112,9 @@ data YearView is Json { used: Usage, left: Usage, shipments: List<Summary> }
 
 fn show_year(caller: SignedIn<Text>, request: Request, year: Year) -> YearView {
   database.read(request, state => {
-    assessments = assess_year(state, access.viewer_for(caller).boxes(state), year)
+    assessments = assess_year(state.bulletin(), access.viewer_for(caller).boxes(state), year)
     used = assessments.last()?.used_after() else Usage {}
-    left = Allowance.after(used, state.limits_in(year))
+    left = Allowance.after(used, state.bulletin().limits_in(year))
     YearView {
       used,
       left: Usage { shipments: left.shipments, value: left.value },
@@ -134,7 +137,7 @@ fn list_senders(
     next_sender = if senders.size > query.limit { senders.pop() } else { none }
     checked = senders.map(sender => {
       boxes = access.inspector_for(caller, sender).boxes(state)
-      (sender, summarize(assess(state, boxes, id)))
+      (sender, summarize(assess(state.bulletin(), boxes, id)))
     })
 
     (checked, next_sender)
@@ -150,6 +153,6 @@ fn list_senders(
 
 fn inspect(caller: Staff<Text>, request: Request, id: Str, sender: Str) -> ShipmentView {
   database.read(request, state => {
-    view(assess(state, access.inspector_for(caller, sender).boxes(state), id))
+    view(assess(state.bulletin(), access.inspector_for(caller, sender).boxes(state), id))
   })
 }

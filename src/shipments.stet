@@ -4,20 +4,20 @@ import time { Date }
 import unicode
 import ./allowance { Allowance, Line, Usage, centavos_in, value_of }
 import ./boxes { Item, SavedBox }
+import ./bulletin { Bulletin }
 import ./consignments { Consignment }
 import ./money { Rate, home_currency, to_pesos }
-import ./state { State }
 
 // All of one sender's boxes in one consignment.
 pub data Shipment { consignment_id: Text, consignment: Consignment, boxes: List<SavedBox> }
 
 // Returns the shipments that one sender's boxes make in a year, in the order that they draw on the
 // allowance.
-pub fn shipments_in(state: State, boxes: [SavedBox], year: Int) -> List<Shipment> {
+pub fn shipments_in(bulletin: Bulletin, boxes: [SavedBox], year: Int) -> List<Shipment> {
   // A consignment with any of these boxes is one shipment in its year, and none in any other.
   claim every id: Text {
     result.count(shipment => shipment.consignment_id == id)
-      == if is_booked_for(state, boxes, id, year) { 1 } else { 0 }
+      == if is_booked_for(bulletin, boxes, id, year) { 1 } else { 0 }
   }
 
   claim every shipment in result {
@@ -29,12 +29,12 @@ pub fn shipments_in(state: State, boxes: [SavedBox], year: Int) -> List<Shipment
   for booking, on_board in groups {
     invariant every id: Text {
       shipments.count(shipment => shipment.consignment_id == id)
-        == if is_booked_for(state, boxes, id, year) and not _rest.has(some(id)) { 1 } else { 0 }
+        == if is_booked_for(bulletin, boxes, id, year) and not _rest.has(some(id)) { 1 } else { 0 }
     }
 
     consignment_id = booking else continue
     consignment =
-      state.consignments.get(consignment_id) else panic("a consignment is never removed")
+      bulletin.consignments.get(consignment_id) else panic("a consignment is never removed")
     if consignment.year() == year {
       shipments.push(Shipment { consignment_id, consignment, boxes: on_board })
     }
@@ -44,9 +44,9 @@ pub fn shipments_in(state: State, boxes: [SavedBox], year: Int) -> List<Shipment
   shipments
 }
 
-spec fn is_booked_for(state: State, boxes: [SavedBox], id: Text, year: Int) -> Bool {
+spec fn is_booked_for(bulletin: Bulletin, boxes: [SavedBox], id: Text, year: Int) -> Bool {
   boxes.any(saved => saved.box.consignment == id)
-    and state.consignments.row(id) is some(consignment)
+    and bulletin.consignments.row(id) is some(consignment)
     and consignment.schedule.arrival.year == year
 }
 
@@ -63,16 +63,16 @@ fn Shipment.turn(self) -> (Int, Date, Text) {
 }
 
 // Returns a line for each item, box after box.
-pub fn Shipment.lines(self, state: State) -> List<Line> {
+pub fn Shipment.lines(self, bulletin: Bulletin) -> List<Line> {
   @boxes.flat_map(saved => {
-    rate = @rate(state, saved.box.currency)
+    rate = @rate(bulletin, saved.box.currency)
     saved.box.items.map(item => line_for(item, rate))
   })
 }
 
-fn Shipment.rate(self, state: State, currency: Str) -> Rate {
+fn Shipment.rate(self, bulletin: Bulletin, currency: Str) -> Rate {
   @consignment.rates_on_arrival?.get(currency)
-    else state.current_rate(currency)
+    else bulletin.current_rate(currency)
     else panic("a currency never loses its rate")
 }
 
@@ -95,22 +95,22 @@ pub data Assessment {
 }
 
 // Takes all of one sender's boxes, and fails with 404 if none of them is in that consignment.
-pub fn assess(state: State, boxes: [SavedBox], consignment_id: Str) -> Assessment {
-  year = error.found(state.consignments.get(consignment_id)).year()
-  assessments = assess_year(state, boxes, year)
+pub fn assess(bulletin: Bulletin, boxes: [SavedBox], consignment_id: Str) -> Assessment {
+  year = error.found(bulletin.consignments.get(consignment_id)).year()
+  assessments = assess_year(bulletin, boxes, year)
   error.found(assessments.first_where(it => it.shipment.consignment_id == consignment_id))
 }
 
-pub fn assess_year(state: State, boxes: [SavedBox], year: Int) -> List<Assessment> {
+pub fn assess_year(bulletin: Bulletin, boxes: [SavedBox], year: Int) -> List<Assessment> {
   claim if succeeds { counts_those_ahead(result) }
 
-  limits = state.limits_in(year)
+  limits = bulletin.limits_in(year)
   var assessments = List<Assessment>(), used = Usage {}
-  for shipment in take shipments_in(state, boxes, year) {
+  for shipment in take shipments_in(bulletin, boxes, year) {
     invariant used.shipments == assessments.size
     invariant used.value.units == assessments.sum(earlier => centavos_in(earlier.lines))
 
-    lines = shipment.lines(state)
+    lines = shipment.lines(bulletin)
     assessment = Assessment {
       shipment,
       lines,

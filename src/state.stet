@@ -1,12 +1,12 @@
 // The stored data, and the rules that every change to it follows.
-import error
 import server/private_rows { Private }
 import server/saved_state { Tx }
 import server/store
 import ./boxes { GiftBox }
+import ./bulletin { Bulletin }
 import ./consignments { Consignment }
 import ./limits { Limits }
-import ./money { Rate, home_currency }
+import ./money { Rate }
 
 pub const specialist_role = 1
 
@@ -33,14 +33,8 @@ pub State is store.Tables
 
 pub const database = saved_state.Database<State>.new()
 
-// A year's limits stay in force until a later year has its own.
-pub fn State.limits_in(self, year: Int) -> Limits {
-  latest = @limits.all().through(year).reversed().limit(1).values()
-  latest.first() else fail error.conflict("No limits are entered for that year.", code: "no_limits")
-}
-
-pub fn State.current_rate(self, currency: Str) -> Rate? {
-  if currency == home_currency { 1 } else { @rates.get(currency) }
+pub fn State.bulletin(self) -> Bulletin {
+  Bulletin { limits: @limits, rates: @rates, consignments: @consignments }
 }
 
 // Returns the first `limit` senders with a box in a consignment whose ids are `start` or later.

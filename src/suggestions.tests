@@ -217,7 +217,7 @@ test "after following each suggestion, every year is within its limits and nothi
   before = pieces_in(viewer.boxes(state))
   for ship in 0..4 {
     if not drawn.any(box => box.ship == ship) { continue }
-    suggestion = suggest(assess(state, viewer.boxes(state), "{ship}")) else continue
+    suggestion = suggest(assess(state.bulletin(), viewer.boxes(state), "{ship}")) else continue
     _ = suggestion.follow(edit state, edit tx)
   }
 
