@@ -12,12 +12,46 @@ pub data Bulletin {
   consignments: read store.Table<Text, Consignment>,
 }
 
-// A year's limits stay in force until a later year has its own.
 pub fn Bulletin.limits_in(self, year: Int) -> Limits {
-  latest = @limits.all().through(year).reversed().limit(1).values()
-  latest.first() else fail error.conflict("No limits are entered for that year.", code: "no_limits")
+  claim if succeeds {
+    @are_in_force(result, year)
+  } else {
+    every since: Int { since > year or @limits.row(since) is none }
+  }
+
+  since = @limits.all().through(year).keys().max()
+    else fail error.conflict("No limits are entered for that year.", code: "no_limits")
+  @limits.get(since) else panic("a listed key has a row")
+}
+
+// A year's limits stay in force until a later year has its own.
+pub spec fn Bulletin.are_in_force(self, limits: Limits, year: Int) -> Bool {
+  any since: Int {
+    since <= year and @limits.row(since) == limits and every later: Int {
+      if since < later <= year { @limits.row(later) is none }
+    }
+  }
 }
 
 pub fn Bulletin.current_rate(self, currency: Str) -> Rate? {
   if currency == home_currency { 1 } else { @rates.get(currency) }
+}
+
+// Returns the rate for a box on this consignment.
+pub fn Bulletin.rate_on(self, consignment: Consignment, currency: Str) -> Rate {
+  claim @is_rate_on(consignment, currency, result)
+
+  consignment.rates_on_arrival?.get(currency)
+    else @current_rate(currency)
+    else panic("a currency never loses its rate")
+}
+
+pub spec fn Bulletin.is_rate_on(self, consignment: Consignment, currency: Str, rate: Rate) -> Bool {
+  if consignment.rates_on_arrival is some(kept) and kept.has(currency) {
+    kept.get(currency) == rate
+  } else if currency == "PHP" {
+    rate == 1
+  } else {
+    @rates.row(currency) == rate
+  }
 }

@@ -27,6 +27,12 @@ pub fn Consignment.check_open(self) {
 
 // Any stage may follow any other, so that the specialist can undo a mistake.
 pub fn Consignment.reschedule(edit self, schedule: Schedule, current_rates: Map<Text, Rate>) {
+  claim @schedule == schedule
+
+  // It has rates of its own just while it has arrived, and they're those of the moment it did.
+  claim (@rates_on_arrival is not none) == (schedule.stage is :arrived)
+  claim if @rates_on_arrival is some(kept) { kept == (old @rates_on_arrival else current_rates) }
+
   @schedule = schedule
   if schedule.stage is not :arrived {
     @rates_on_arrival = none

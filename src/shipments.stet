@@ -65,15 +65,9 @@ fn Shipment.turn(self) -> (Int, Date, Text) {
 // Returns a line for each item, box after box.
 pub fn Shipment.lines(self, bulletin: Bulletin) -> List<Line> {
   @boxes.flat_map(saved => {
-    rate = @rate(bulletin, saved.box.currency)
+    rate = bulletin.rate_on(@consignment, saved.box.currency)
     saved.box.items.map(item => line_for(item, rate))
   })
-}
-
-fn Shipment.rate(self, bulletin: Bulletin, currency: Str) -> Rate {
-  @consignment.rates_on_arrival?.get(currency)
-    else bulletin.current_rate(currency)
-    else panic("a currency never loses its rate")
 }
 
 fn line_for(item: Item, rate: Rate) -> Line {
