@@ -13,15 +13,16 @@ pub data Bulletin {
 }
 
 pub fn Bulletin.limits_in(self, year: Int) -> Limits {
-  claim if succeeds {
-    @are_in_force(result, year)
-  } else {
-    every since: Int { since > year or @limits.row(since) is none }
-  }
+  claim succeeds == @has_limits_for(year)
+  claim if succeeds { @are_in_force(result, year) }
 
   since = @limits.all().through(year).keys().max()
     else fail error.conflict("No limits are entered for that year.", code: "no_limits")
   @limits.get(since) else panic("a listed key has a row")
+}
+
+pub spec fn Bulletin.has_limits_for(self, year: Int) -> Bool {
+  any since: Int { since <= year and @limits.row(since) is not none }
 }
 
 // A year's limits stay in force until a later year has its own.

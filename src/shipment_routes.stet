@@ -102,8 +102,8 @@ fn out_of_date() -> error.Error {
 fn confirm_within_limits(state: State, boxes: [SavedBox], consignment_id: Str) {
   if not boxes.any(saved => saved.box.consignment == consignment_id) { return }
 
-  Assessment { allowance, lines, .. } = assess(state.bulletin(), boxes, consignment_id)
-  if not allowance.excesses(lines).is_empty() {
+  assessment = assess(state.bulletin(), boxes, consignment_id)
+  if not assessment.allowance.excesses(assessment.lines).is_empty() {
     panic("a suggestion left its shipment over a limit")
   }
 }

@@ -6,7 +6,8 @@ import ./allowance { Allowance, Line, Usage, centavos_in, value_of }
 import ./boxes { Item, SavedBox }
 import ./bulletin { Bulletin }
 import ./consignments { Consignment }
-import ./money { Rate, home_currency, to_pesos }
+import ./limits { Limits }
+import ./money { Rate, to_pesos }
 
 // All of one sender's boxes in one consignment.
 pub data Shipment { consignment_id: Text, consignment: Consignment, boxes: List<SavedBox> }
@@ -21,8 +22,10 @@ pub fn shipments_in(bulletin: Bulletin, boxes: [SavedBox], year: Int) -> List<Sh
   }
 
   claim every shipment in result {
-    shipment.boxes == boxes.filter(saved => saved.box.consignment == shipment.consignment_id)
+    shipment.is_made_of(bulletin, boxes) and shipment.consignment.schedule.arrival.year == year
   }
+
+  claim result.sorted((one, other) => one.is_ahead_of(other))
 
   var shipments = List<Shipment>()
   groups = boxes.group_by(saved => saved.box.consignment)
@@ -50,6 +53,22 @@ spec fn is_booked_for(bulletin: Bulletin, boxes: [SavedBox], id: Text, year: Int
     and consignment.schedule.arrival.year == year
 }
 
+pub spec fn Shipment.is_made_of(self, bulletin: Bulletin, boxes: [SavedBox]) -> Bool {
+  identical(bulletin.consignments.row(@consignment_id), some(@consignment))
+    and @boxes == boxes.filter(saved => saved.box.consignment == @consignment_id)
+}
+
+spec fn Shipment.is_ahead_of(self, other: Shipment) -> Bool {
+  (mine, theirs) = (@consignment.schedule, other.consignment.schedule)
+  if mine.stage != theirs.stage {
+    mine.stage is :arrived or theirs.stage is :open
+  } else if mine.arrival != theirs.arrival {
+    mine.arrival < theirs.arrival
+  } else {
+    @consignment_id < other.consignment_id
+  }
+}
+
 // Shipments that can no longer be repacked come first, even if a delay makes them arrive last.
 fn Shipment.turn(self) -> (Int, Date, Text) {
   schedule = @consignment.schedule
@@ -63,14 +82,29 @@ fn Shipment.turn(self) -> (Int, Date, Text) {
 }
 
 // Returns a line for each item, box after box.
-pub fn Shipment.lines(self, bulletin: Bulletin) -> List<Line> {
+fn Shipment.lines(self, rates: Map<Text, Rate>) -> List<Line> {
+  claim result == @boxes.flat_map(saved => lines_of(saved.box.items, rates.get(saved.box.currency)))
+
   @boxes.flat_map(saved => {
-    rate = bulletin.rate_on(@consignment, saved.box.currency)
+    rate = rates[saved.box.currency]
     saved.box.items.map(item => line_for(item, rate))
   })
 }
 
-fn line_for(item: Item, rate: Rate) -> Line {
+// An Assessment has a rate for every box, so none of its items is left out.
+pub spec fn lines_of(items: [Item], rate: Rate?) -> [Line] {
+  if rate is some(known) { items.map(item => line_for(item, known)) } else { [] }
+}
+
+pub fn line_for(item: Item, rate: Rate) -> Line {
+  claim result.quantity == item.quantity and result.unit_value == to_pesos(item.unit_value, rate)
+  claim result.kind == unicode.name_key(item.kind) and result.priority == item.priority
+  claim if item.set is some(name) {
+    result.set == unicode.name_key(name)
+  } else {
+    result.set is none
+  }
+
   Line {
     kind: unicode.name_key(item.kind),
     set: item.set.map(name => unicode.name_key(name)),
@@ -81,21 +115,86 @@ fn line_for(item: Item, rate: Rate) -> Line {
 }
 
 // A shipment, and what the shipments ahead of it in its year have left for it.
-pub data Assessment {
-  shipment: Shipment,
-  lines: List<Line>,
+pub type Assessment {
+  pub readonly shipment: Shipment,
+  pub readonly rates: ProofOnly<Map<Text, Rate>>,
+  pub readonly lines: List<Line>,
+  pub readonly limits: ProofOnly<Limits>,
+  pub readonly used_before: Usage,
+  pub readonly allowance: Allowance,
+}
+  // The lines are the shipment's items, each at the rate for its box's currency.
+  claim every saved in @shipment.boxes { @rates.has(saved.box.currency) }
+  claim @lines
+    == @shipment.boxes.flat_map(saved => lines_of(saved.box.items, @rates.get(saved.box.currency)))
+  claim @allowance.is_left_after(@used_before, @limits)
+
+fn Assessment.new(
+  bulletin: Bulletin,
+  take shipment: Shipment,
   used_before: Usage,
-  allowance: Allowance,
+  limits: Limits,
+) -> Assessment {
+  claim identical(result.shipment, shipment) and result.has_rates_of(bulletin)
+  claim result.used_before == used_before and result.limits == limits
+
+  rates = Map<Text, Rate>.of(shipment.boxes, saved => {
+    (saved.box.currency, bulletin.rate_on(shipment.consignment, saved.box.currency))
+  })
+
+  lines = shipment.lines(rates)
+  Assessment {
+    shipment,
+    rates: proof_only(rates),
+    lines,
+    limits: proof_only(limits),
+    used_before,
+    allowance: Allowance.after(used_before, limits),
+  }
+}
+
+spec fn Assessment.has_rates_of(self, bulletin: Bulletin) -> Bool {
+  every currency, rate in @rates { bulletin.is_rate_on(@shipment.consignment, currency, rate) }
+}
+
+// Whether it has the right boxes, at the right rates, under the limits of the year that it arrives.
+pub spec fn Assessment.is_made_of(self, bulletin: Bulletin, boxes: [SavedBox]) -> Bool {
+  @shipment.is_made_of(bulletin, boxes)
+    and @has_rates_of(bulletin)
+    and bulletin.are_in_force(@limits, @shipment.consignment.schedule.arrival.year)
 }
 
 // Takes all of one sender's boxes, and fails with 404 if none of them is in that consignment.
 pub fn assess(bulletin: Bulletin, boxes: [SavedBox], consignment_id: Str) -> Assessment {
+  claim succeeds
+    == (boxes.any(saved => saved.box.consignment == consignment_id)
+      and bulletin.consignments.row(consignment_id) is some(consignment)
+      and bulletin.has_limits_for(consignment.schedule.arrival.year))
+
+  claim if succeeds {
+    result.shipment.consignment_id == consignment_id and result.is_made_of(bulletin, boxes)
+  }
+
+  claim if succeeds {
+    assess_year(bulletin, boxes, result.shipment.consignment.schedule.arrival.year)
+      .any(it => identical(it, result))
+  }
+
   year = error.found(bulletin.consignments.get(consignment_id)).year()
   assessments = assess_year(bulletin, boxes, year)
   error.found(assessments.first_where(it => it.shipment.consignment_id == consignment_id))
 }
 
 pub fn assess_year(bulletin: Bulletin, boxes: [SavedBox], year: Int) -> List<Assessment> {
+  claim succeeds == bulletin.has_limits_for(year)
+  claim if succeeds {
+    identical(result.map(it => it.shipment), shipments_in(bulletin, boxes, year))
+  }
+
+  claim if succeeds {
+    every assessment in result { assessment.is_made_of(bulletin, boxes) }
+  }
+
   claim if succeeds { counts_those_ahead(result) }
 
   limits = bulletin.limits_in(year)
@@ -104,14 +203,7 @@ pub fn assess_year(bulletin: Bulletin, boxes: [SavedBox], year: Int) -> List<Ass
     invariant used.shipments == assessments.size
     invariant used.value.units == assessments.sum(earlier => centavos_in(earlier.lines))
 
-    lines = shipment.lines(bulletin)
-    assessment = Assessment {
-      shipment,
-      lines,
-      used_before: used,
-      allowance: Allowance.after(used, limits),
-    }
-
+    assessment = Assessment(bulletin, shipment, used, limits)
     used = assessment.used_after()
     assessments.push(assessment)
   }
