@@ -1,5 +1,8 @@
 // Chooses what can travel when a shipment is over its allowance.
 import ./allowance { Allowance, Line, Pieces, centavos_in, is_within, pieces_of }
+import ./cargo_rules {
+  covers, fits, go_together, keeps_sets_whole, only_lowers_quantities, rank, sends_all_it_can,
+}
 
 // Returns the lines with each quantity lowered to what should travel. It starts from an empty load,
 // and adds whatever still fits, in order of preference.
@@ -7,58 +10,90 @@ pub fn choose_cargo(lines: [Line], allowance: Allowance) -> List<Line> {
   claim is_within(result, allowance)
   claim only_lowers_quantities(result, lines)
   claim keeps_sets_whole(result, lines)
+  claim every at in 0..lines.size { sends_all_it_can(result, lines, allowance, at) }
 
   sets = List.filled_by(lines.size, at => at).group_by(at => lines[at].set)
+  order = order_of_preference(lines, sets)
   var load = Load.empty(lines, allowance)
-  for at in order_of_preference(lines, sets) {
+  for turn, at in order {
     invariant identical(load.allowance, allowance)
     invariant only_lowers_quantities(load.cargo, lines)
     invariant keeps_sets_whole(load.cargo, lines)
+    invariant every i in 0..lines.size {
+      every later in turn..order.size {
+        load.cargo[i].quantity == 0 or rank(lines, i) <= rank(lines, order[later])
+      }
+    }
 
+    invariant every i in 0..lines.size {
+      every earlier in 0..turn {
+        if go_together(lines, order[earlier], i) {
+          sends_all_it_can(load.cargo, lines, allowance, i)
+        }
+      }
+    }
+
+    spec before = load.cargo
     if lines[at].set is none {
-      load.set_quantity(at, min(lines[at].quantity, load.room_for(at)))
+      load.fill(lines, at)
     } else {
       load.add_set(lines, sets.get(lines[at].set) else panic("every line is in a group"))
+    }
+
+    prove covers(load.cargo, before)
+    prove every i in 0..lines.size { go_together(lines, at, i) or load.cargo[i] == before[i] }
+    prove every i in 0..lines.size {
+      if sends_all_it_can(before, lines, allowance, i) {
+        sends_all_it_can(load.cargo, lines, allowance, i)
+      }
+    }
+
+    prove every i in 0..lines.size {
+      if go_together(lines, at, i) { sends_all_it_can(load.cargo, lines, allowance, i) }
     }
   }
 
   load.cargo
 }
 
-pub spec fn only_lowers_quantities(cargo: [Line], lines: [Line]) -> Bool {
-  cargo.size == lines.size and every at, line in lines {
-    cargo[at].quantity <= line.quantity
-      and cargo[at] == Line { ..line, quantity: cargo[at].quantity }
-  }
-}
-
-// If any piece of a set travels, then every piece of it does.
-pub spec fn keeps_sets_whole(cargo: [Line], lines: [Line]) -> Bool {
-  cargo.size == lines.size and every i in 0..lines.size {
-    every j in 0..lines.size {
-      if lines[i].set is not none and lines[i].set == lines[j].set and cargo[i].quantity > 0 {
-        cargo[j].quantity == lines[j].quantity
-      }
-    }
-  }
-}
-
 // Returns the position of each loose line and of each set's first line. What matters most comes
 // first. Among equals the dearest does, so that cheap things fill the room that's left.
 fn order_of_preference(lines: [Line], sets: Map<Text?, List<Int>>) -> List<Int> {
+  proved require are_sets_of(sets, lines)
+  claim every at in result { 0 <= at < lines.size }
+  claim every i in 0..lines.size {
+    any at in result { go_together(lines, at, i) }
+  }
+
+  claim result.sorted((one, other) => rank(lines, one) < rank(lines, other))
+
   var ranked = List<(Int, Int, Int)>()
   for set, members in sets {
+    invariant every entry in ranked {
+      0 <= entry.2 < lines.size and entry.0 == rank(lines, entry.2)
+    }
+
+    invariant every i, line in lines {
+      _rest.has(line.set) or any entry in ranked { go_together(lines, entry.2, i) }
+    }
+
     if set is none {
-      for at in members {
-        ranked.push((Int(lines[at].priority), -lines[at].unit_value.units, at))
-      }
+      ranked += members.map(at => (Int(lines[at].priority), -lines[at].unit_value.units, at))
     } else {
       priority = members.map(at => Int(lines[at].priority)).min() else panic("a set has a member")
+      prove priority == rank(lines, members[0])
       ranked.push((priority, -members.sum(at => lines[at].value().units), members[0]))
     }
   }
 
   ranked.sorted().map(((_, _, at)) => at)
+}
+
+spec fn are_sets_of(sets: Map<Text?, List<Int>>, lines: [Line]) -> Bool {
+  (every at, line in lines { sets.get(line.set) is some(members) and members.has(at) })
+    and every set, members in sets {
+      members.size > 0 and every at in members { 0 <= at < lines.size and lines[at].set == set }
+    }
 }
 
 // What has been chosen so far, with running totals.
@@ -98,6 +133,28 @@ fn Load.set_quantity(edit self, at: Int, quantity: Pieces) {
   @cargo[at].quantity = quantity
 }
 
+// Adds as much of one line as there's room for.
+fn Load.fill(edit self, lines: [Line], at: Int) {
+  proved require only_lowers_quantities(@cargo, lines) and 0 <= at < lines.size
+  claim identical(@allowance, old @allowance) and only_lowers_quantities(@cargo, lines)
+  claim every i in 0..lines.size { i == at or @cargo[i] == (old @cargo)[i] }
+  claim covers(@cargo, old @cargo)
+  claim every other: List<Line> {
+    if fits(other, lines, @allowance) and covers(other, old @cargo) {
+      other[at].quantity <= @cargo[at].quantity
+    }
+  }
+
+  room = @room_for(at)
+  prove every other: List<Line> {
+    if fits(other, lines, @allowance) and covers(other, @cargo) { other[at].quantity <= room }
+  } by {
+    cargo_rules.more_pieces_raise_totals(other, @cargo, lines, at)
+  }
+
+  @set_quantity(at, min(lines[at].quantity, room))
+}
+
 // Adds all of the lines at `members`, or none of them.
 fn Load.add_set(edit self, lines: [Line], members: [Int]) {
   proved require only_lowers_quantities(@cargo, lines)
@@ -107,9 +164,32 @@ fn Load.add_set(edit self, lines: [Line], members: [Int]) {
   claim (every at in members { @cargo[at].quantity == lines[at].quantity })
     or every at in members { @cargo[at].quantity == 0 }
 
-  for at in members { @set_quantity(at, min(lines[at].quantity, @room_for(at))) }
+  // They're added if there's any way to do that without taking something out.
+  claim every other: List<Line> {
+    if fits(other, lines, @allowance)
+        and covers(other, old @cargo)
+        and has_all(other, lines, members) {
+      has_all(@cargo, lines, members)
+    }
+  }
+
+  for done, at in members {
+    invariant every other: List<Line> {
+      if fits(other, lines, @allowance)
+          and covers(other, old @cargo)
+          and has_all(other, lines, members) {
+        covers(other, @cargo) and has_all(@cargo, lines, members[..done])
+      }
+    }
+
+    @fill(lines, at)
+  }
 
   if members.any(at => @cargo[at].quantity < lines[at].quantity) {
     for at in members { @set_quantity(at, 0) }
   }
+}
+
+spec fn has_all(cargo: [Line], lines: [Line], members: [Int]) -> Bool {
+  every at in members { cargo.get(at)?.quantity == lines.get(at)?.quantity }
 }
