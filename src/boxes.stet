@@ -24,6 +24,10 @@ pub data Item {
 
 pub Item is Json
 
+pub spec fn Item.set_key(self) -> Text? {
+  if @set is some(name) { unicode.name_key(name) } else { none }
+}
+
 pub type Items = List<Item> where 1 <= it.size <= 200
 
 // A box with no consignment is waiting for a later one, and counts against nothing.

@@ -93,17 +93,21 @@ fn Shipment.lines(self, rates: Map<Text, Rate>) -> List<Line> {
 
 // An Assessment has a rate for every box, so none of its items is left out.
 pub spec fn lines_of(items: [Item], rate: Rate?) -> [Line] {
-  if rate is some(known) { items.map(item => line_for(item, known)) } else { [] }
+  if rate is some(known) { items.map(item => line_of(item, known)) } else { [] }
 }
 
-pub fn line_for(item: Item, rate: Rate) -> Line {
-  claim result.quantity == item.quantity and result.unit_value == to_pesos(item.unit_value, rate)
-  claim result.kind == unicode.name_key(item.kind) and result.priority == item.priority
-  claim if item.set is some(name) {
-    result.set == unicode.name_key(name)
-  } else {
-    result.set is none
+pub spec fn line_of(item: Item, rate: Rate) -> Line {
+  Line {
+    kind: unicode.name_key(item.kind),
+    set: item.set_key(),
+    priority: item.priority,
+    quantity: item.quantity,
+    unit_value: to_pesos(item.unit_value, rate),
   }
+}
+
+fn line_for(item: Item, rate: Rate) -> Line {
+  claim result == line_of(item, rate)
 
   Line {
     kind: unicode.name_key(item.kind),

@@ -4,19 +4,15 @@ import json { Json }
 import sha256
 import server/private_rows { Private }
 import server/saved_state { Tx }
-import ./allowance { Pieces, is_within, value_of }
+import ./allowance { centavos_in, is_within, value_of }
 import ./boxes { GiftBox, Item, SavedBox }
 import ./money { Currency, Pesos }
 import ./planner { choose_cargo }
+import ./repacking { Repacking, lines_sent, repack, splits_no_set, without_empty }
 import ./shipments { Assessment }
 import ./state { State }
 
-// The items of one box, divided between those that travel and those that wait.
-pub data Split { sent: List<Item> = [], held: List<Item> = [] }
-
-pub data Repacking { saved: SavedBox, split: Split }
-
-// `repackings` has only the boxes that something is held from.
+// `repackings` has each of the shipment's boxes, whether or not anything is held from it.
 pub data Suggestion { repackings: List<Repacking>, value_after: Pesos }
 
 // Returns none if the shipment is within its limits, or if it's too late to take anything out.
@@ -25,62 +21,43 @@ pub fn suggest(assessment: Assessment) -> Suggestion? {
     == (assessment.shipment.consignment.schedule.stage is :open
       and not is_within(assessment.lines, assessment.allowance))
 
+  // The boxes that it leaves are within the allowance, and are worth what it says.
+  claim if result is some(suggestion) {
+    is_within(lines_sent(suggestion.repackings, assessment.rates), assessment.allowance)
+      and suggestion.value_after.units
+        == centavos_in(lines_sent(suggestion.repackings, assessment.rates))
+  }
+
+  // They contain just what the planner chose.
+  claim if result is some(suggestion) {
+    lines_sent(suggestion.repackings, assessment.rates)
+      == without_empty(choose_cargo(assessment.lines, assessment.allowance))
+  }
+
+  claim if result is some(suggestion) {
+    suggestion.repackings.map(it => it.saved) == assessment.shipment.boxes
+      and every it in suggestion.repackings { it.split.adds_up_to(it.saved.box.items) }
+  }
+
+  claim if result is some(suggestion) { splits_no_set(suggestion.repackings) }
+
   Assessment { shipment, lines, allowance, .. } = assessment
   if not shipment.consignment.is_open() or allowance.excesses(lines).is_empty() { return none }
 
   cargo = choose_cargo(lines, allowance)
-  quantities = cargo.map(line => line.quantity)
-  var repackings = List<Repacking>(), start = 0
-  for saved in shipment.boxes {
-    end = start + saved.box.items.size
-    split = split_items(saved.box.items, quantities[start..end])
-    if not split.held.is_empty() { repackings.push(Repacking { saved, split }) }
-    start = end
-  }
-
+  repackings = repack(assessment, cargo)
+  proof repacking.empty_lines_add_nothing(cargo)
   Suggestion { repackings, value_after: value_of(cargo) }
-}
-
-// Sends `quantities[at]` of each item, and holds the rest.
-fn split_items(items: [Item], quantities: [Pieces]) -> Split {
-  require quantities.size == items.size
-  require every at, item in items { quantities[at] <= item.quantity }
-
-  claim every sample: Item {
-    pieces_like(result.sent, sample) + pieces_like(result.held, sample)
-      == pieces_like(items, sample)
-  }
-
-  var split = Split {}
-  for at, item in items {
-    invariant every sample: Item {
-      pieces_like(split.sent, sample) + pieces_like(split.held, sample)
-        == pieces_like(items[..at], sample)
-    }
-
-    (sent, held) = (quantities[at], item.quantity - quantities[at])
-    if sent > 0 { split.sent.push(Item { ..item, quantity: sent }) }
-    if held > 0 { split.held.push(Item { ..item, quantity: held }) }
-  }
-
-  split
-}
-
-// Counts the pieces that are declared just as `sample` is, with its value, description and set.
-spec fn pieces_like(items: [Item], sample: Item) -> Int {
-  items.sum(item => if item == (Item { ..sample, quantity: item.quantity }) {
-    item.quantity
-  } else {
-    0
-  })
 }
 
 // Moves what's held from each box into one for the same recipient, on no consignment, and returns
 // the ids of those. A box that's held whole keeps its id.
 pub fn Suggestion.follow(self, edit state: State, edit tx: Tx) -> List<Text> {
   var held_ids = List<Text>()
-  for repacking in @repackings {
-    Repacking { saved, split } = repacking
+  for it in @repackings {
+    Repacking { saved, split } = it
+    if split.held.is_empty() { continue }
+
     var held_id = copy saved.id
     if not split.sent.is_empty() {
       lighter = GiftBox { ..saved.box, items: split.sent }
@@ -105,10 +82,9 @@ pub data SuggestionView { id: Text, hold: List<Hold>, value_after: Pesos }
 pub SuggestionView is Json
 
 pub fn Suggestion.view(self) -> SuggestionView {
-  hold = @repackings.map(it => Hold {
-    box: it.saved.id,
-    currency: it.saved.box.currency,
-    items: it.split.held,
+  hold = @repackings.filter_map(it => {
+    if it.split.held.is_empty() { return none }
+    Hold { box: it.saved.id, currency: it.saved.box.currency, items: it.split.held }
   })
 
   SuggestionView {
