@@ -75,8 +75,6 @@ fn show_own(caller: SignedIn<Text>, request: Request, id: Str) -> ShipmentView {
 data Approval is Json { suggestion: Text }
 data HeldBoxes is Json { held_boxes: List<Text> }
 
-// The suggestion is worked out again inside the change, since a box, a rate, a limit or an arrival
-// may have changed since the sender saw it.
 fn follow_suggestion(
   caller: SignedIn<Text>,
   request: Request,
@@ -84,18 +82,10 @@ fn follow_suggestion(
   approval: Approval,
 ) -> Response {
   database.write(request, caller, (state, tx) => {
-    viewer = access.writer_for(tx)
-    suggestion = suggest(assess(state.bulletin(), viewer.boxes(state), id)) else fail out_of_date()
-    if suggestion.view().id != approval.suggestion { fail out_of_date() }
-
-    held_boxes = suggestion.follow(edit state, edit tx)
-    confirm_within_limits(state, viewer.boxes(state), id)
+    held_boxes = suggestions.follow_approved(edit state, edit tx, id, approval.suggestion)
+    confirm_within_limits(state, access.writer_for(tx).boxes(state), id)
     http.json_of(200, HeldBoxes { held_boxes })
   })
-}
-
-fn out_of_date() -> error.Error {
-  error.conflict("That suggestion is out of date. Look at the shipment again.", code: "out_of_date")
 }
 
 // The planner's proof is about lines. This covers the way from those back to the saved boxes.

@@ -1,15 +1,20 @@
 // Turns the planner's choice into what a sender should take out of each box.
+part following
+
 import codec
+import error
 import json { Json }
 import sha256
 import server/private_rows { Private }
 import server/saved_state { Tx }
+import ./access { are_boxes_of, stored_box }
 import ./allowance { centavos_in, is_within, value_of }
 import ./boxes { GiftBox, Item, SavedBox }
+import ./bulletin { Bulletin }
 import ./money { Currency, Pesos }
 import ./planner { choose_cargo }
 import ./repacking { Repacking, lines_sent, repack, splits_no_set, without_empty }
-import ./shipments { Assessment }
+import ./shipments { Assessment, assess }
 import ./state { State }
 
 // `repackings` has each of the shipment's boxes, whether or not anything is held from it.
@@ -50,27 +55,35 @@ pub fn suggest(assessment: Assessment) -> Suggestion? {
   Suggestion { repackings, value_after: value_of(cargo) }
 }
 
-// Moves what's held from each box into one for the same recipient, on no consignment, and returns
-// the ids of those. A box that's held whole keeps its id.
-pub fn Suggestion.follow(self, edit state: State, edit tx: Tx) -> List<Text> {
-  var held_ids = List<Text>()
-  for it in @repackings {
-    Repacking { saved, split } = it
-    if split.held.is_empty() { continue }
-
-    var held_id = copy saved.id
-    if not split.sent.is_empty() {
-      lighter = GiftBox { ..saved.box, items: split.sent }
-      state.boxes.put((tx.user_id, saved.id), Private(tx.user_id, lighter))
-      held_id = tx.new_id()
-    }
-
-    held = GiftBox { ..saved.box, consignment: none, items: split.held }
-    state.boxes.put((tx.user_id, held_id), Private(tx.user_id, held))
-    held_ids.push(held_id)
+// Returns the sender's suggestion for a consignment, if it's the one that they approved. It's
+// worked out again, since a box, a rate, a limit or an arrival may have changed since they saw it.
+pub fn approved(
+  bulletin: Bulletin,
+  boxes: [SavedBox],
+  consignment_id: Str,
+  suggestion_id: Str,
+) -> Suggestion {
+  claim if succeeds {
+    suggest(assess(bulletin, boxes, consignment_id)) == result and result.view().id == suggestion_id
   }
 
-  held_ids
+  claim if succeeds {
+    result.repackings.map(it => it.saved)
+      == boxes.filter(saved => saved.box.consignment == consignment_id)
+  }
+
+  suggestion = suggest(assess(bulletin, boxes, consignment_id)) else fail out_of_date()
+  if suggestion.view().id != suggestion_id { fail out_of_date() }
+  suggestion
+}
+
+fn out_of_date() -> error.Error {
+  error.conflict("That suggestion is out of date. Look at the shipment again.", code: "out_of_date")
+}
+
+// The boxes that something is held from.
+pub spec fn changed(repackings: [Repacking]) -> [Repacking] {
+  repackings.filter(it => not it.split.held.is_empty())
 }
 
 // Each item's quantity is how many of it to take out.
@@ -82,6 +95,10 @@ pub data SuggestionView { id: Text, hold: List<Hold>, value_after: Pesos }
 pub SuggestionView is Json
 
 pub fn Suggestion.view(self) -> SuggestionView {
+  // The sender is shown just what following it would hold.
+  claim result.hold == changed(@repackings)
+    .map(it => Hold { box: it.saved.id, currency: it.saved.box.currency, items: it.split.held })
+
   hold = @repackings.filter_map(it => {
     if it.split.held.is_empty() { return none }
     Hold { box: it.saved.id, currency: it.saved.box.currency, items: it.split.held }

@@ -1,0 +1,170 @@
+// Saves the boxes that a suggestion leaves, and those that it holds.
+part of suggestions
+
+// Follows the suggestion that the sender approved, and returns the ids of the held boxes.
+pub fn follow_approved(
+  edit state: State,
+  edit tx: Tx,
+  consignment_id: Str,
+  suggestion_id: Str,
+) -> List<Text> {
+  claim if fails { identical(state, old state) }
+  claim if succeeds {
+    suggestion = approved(
+      (old state).bulletin(),
+      access.writer_for(tx).boxes(old state),
+      consignment_id,
+      suggestion_id,
+    )
+    saves_just(changed(suggestion.repackings), result, tx.user_id, old state, state)
+  }
+
+  boxes = access.writer_for(tx).boxes(state)
+  suggestion = approved(state.bulletin(), boxes, consignment_id, suggestion_id)
+  proof booked_boxes_are_in_order(boxes, consignment_id)
+  suggestion.follow(edit state, edit tx)
+}
+
+// Moves what's held from each box into one for the same recipient, on no consignment, and returns
+// the ids of those. A box that's held whole keeps its id.
+pub fn Suggestion.follow(self, edit state: State, edit tx: Tx) -> List<Text> {
+  proved require every it in @repackings {
+    stored_box(state, tx.user_id, it.saved.id) == it.saved.box
+  }
+
+  proved require @repackings.all_distinct(it => it.saved.id)
+  claim saves_just(changed(@repackings), result, tx.user_id, old state, state)
+  claim identical(state, State { ..old state, boxes: state.boxes })
+
+  var held_ids = List<Text>()
+  for at, it in @repackings {
+    invariant saves_just(changed(@repackings[..at]), held_ids, tx.user_id, old state, state)
+    invariant every later in at..@repackings.size {
+      stored_box(state, tx.user_id, @repackings[later].saved.id) is not none
+        and not held_ids.has(@repackings[later].saved.id)
+    }
+
+    prove not changed(@repackings[..at]).any(other => other.saved.id == it.saved.id)
+    if it.split.held.is_empty() { continue }
+
+    spec midway = state
+    held_id = save(it, edit state, edit tx)
+    proof one_more_is_saved(
+      changed(@repackings[..at]),
+      held_ids,
+      it,
+      held_id,
+      tx.user_id,
+      old state,
+      midway,
+      state,
+    )
+    held_ids.push(held_id)
+  }
+
+  held_ids
+}
+
+// Returns the id of the box that has what's held.
+fn save(it: Repacking, edit state: State, edit tx: Tx) -> Text {
+  claim is_saved(it, result, tx.user_id, old state, state)
+  claim changes_only([it.saved.id, result], tx.user_id, old state, state)
+  claim identical(state, State { ..old state, boxes: state.boxes })
+
+  Repacking { saved, split } = it
+  held = Private(tx.user_id, GiftBox { ..saved.box, consignment: none, items: split.held })
+  if split.sent.is_empty() {
+    state.boxes.put((tx.user_id, saved.id), held)
+    return saved.id
+  }
+
+  lighter = GiftBox { ..saved.box, items: split.sent }
+  state.boxes.put((tx.user_id, saved.id), Private(tx.user_id, lighter))
+  held_id = tx.new_id()
+  state.boxes.insert((tx.user_id, held_id), held)
+  held_id
+}
+
+// Each repacking is saved, with a held box of its own, and no other box is added, changed or
+// removed.
+pub spec fn saves_just(
+  repackings: [Repacking],
+  held_ids: [Text],
+  sender: Str,
+  before: State,
+  after: State,
+) -> Bool {
+  held_ids.size == repackings.size
+    and held_ids.all_distinct(id => id)
+    and (every at, it in repackings { is_saved(it, held_ids[at], sender, before, after) })
+    and changes_only(repackings.map(it => it.saved.id) + held_ids, sender, before, after)
+}
+
+pub spec fn is_saved(
+  it: Repacking,
+  held_id: Str,
+  sender: Str,
+  before: State,
+  after: State,
+) -> Bool {
+  Repacking { saved, split } = it
+  is_repacked(stored_box(after, sender, held_id), saved.box, none, split.held)
+    and if split.sent.is_empty() {
+      held_id == saved.id
+    } else {
+      is_repacked(stored_box(after, sender, saved.id), saved.box, saved.box.consignment, split.sent)
+        and held_id != saved.id
+        and stored_box(before, sender, held_id) is none
+    }
+}
+
+pub spec fn is_repacked(
+  stored: GiftBox?,
+  original: GiftBox,
+  consignment: Text?,
+  items: [Item],
+) -> Bool {
+  stored is some(box)
+    and box.recipient == original.recipient
+    and box.currency == original.currency
+    and box.consignment == consignment
+    and box.items == items
+}
+
+pub spec fn changes_only(ids: [Text], sender: Str, before: State, after: State) -> Bool {
+  every key: (Text, Text) {
+    if key.0 == sender and ids.has(key.1) {
+      after.boxes.row(key) is some(row) and row.owner == sender
+    } else {
+      identical(after.boxes.row(key), before.boxes.row(key))
+    }
+  }
+}
+
+proof fn one_more_is_saved(
+  done: [Repacking],
+  held_ids: [Text],
+  it: Repacking,
+  held_id: Text,
+  sender: Str,
+  before: State,
+  midway: State,
+  after: State,
+) {
+  require saves_just(done, held_ids, sender, before, midway)
+  require not held_ids.has(it.saved.id), not done.any(other => other.saved.id == it.saved.id)
+  require is_saved(it, held_id, sender, midway, after)
+  require changes_only([it.saved.id, held_id], sender, midway, after)
+  claim saves_just(done + [it], held_ids + [held_id], sender, before, after)
+
+  prove not held_ids.has(held_id) and not done.any(other => other.saved.id == held_id)
+  prove every at, other in done { is_saved(other, held_ids[at], sender, before, after) }
+  prove is_saved(it, held_id, sender, before, after)
+}
+
+proof fn booked_boxes_are_in_order(boxes: [SavedBox], consignment_id: Str) {
+  require boxes.strictly_sorted((one, other) => one.id < other.id)
+  claim boxes
+    .filter(saved => saved.box.consignment == consignment_id)
+    .strictly_sorted((one, other) => one.id < other.id)
+}
