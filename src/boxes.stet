@@ -36,6 +36,10 @@ pub GiftBox is Json
 
 pub data SavedBox { id: Text, box: GiftBox }
 
+pub spec fn booked_on(boxes: [SavedBox], consignment_id: Str) -> [SavedBox] {
+  boxes.filter(saved => saved.box.consignment == consignment_id)
+}
+
 pub fn GiftBox.declared_value(self) -> Foreign {
   @items.sum(item => item.unit_value * item.quantity)
 }

@@ -8,16 +8,18 @@ pub fn follow_approved(
   consignment_id: Str,
   suggestion_id: Str,
 ) -> List<Text> {
-  claim if fails { identical(state, old state) }
+  spec offer = approved(
+    (old state).bulletin(),
+    access.writer_for(old tx).boxes(old state),
+    consignment_id,
+    suggestion_id,
+  )
+  claim succeeds == (offer succeeds)
   claim if succeeds {
-    suggestion = approved(
-      (old state).bulletin(),
-      access.writer_for(tx).boxes(old state),
-      consignment_id,
-      suggestion_id,
-    )
-    saves_just(changed(suggestion.repackings), result, tx.user_id, old state, state)
+    saves_just(changed(offer.repackings), result, tx.user_id, old state, state)
   }
+
+  claim if fails { identical(state, old state) }
 
   boxes = access.writer_for(tx).boxes(state)
   suggestion = approved(state.bulletin(), boxes, consignment_id, suggestion_id)
@@ -164,7 +166,5 @@ proof fn one_more_is_saved(
 
 proof fn booked_boxes_are_in_order(boxes: [SavedBox], consignment_id: Str) {
   require boxes.strictly_sorted((one, other) => one.id < other.id)
-  claim boxes
-    .filter(saved => saved.box.consignment == consignment_id)
-    .strictly_sorted((one, other) => one.id < other.id)
+  claim booked_on(boxes, consignment_id).strictly_sorted((one, other) => one.id < other.id)
 }

@@ -3,7 +3,7 @@ import ./allowance { Line, centavos_in, pieces_of }
 import ./boxes { Item, SavedBox }
 import ./cargo_rules { keeps_sets_whole, only_lowers_quantities }
 import ./money { Rate }
-import ./shipments { Assessment, line_of, lines_of }
+import ./shipments { Assessment, line_of, lines_in, lines_of }
 
 // The items of one box, divided between those that travel and those that wait.
 pub data Split { sent: List<Item> = [], held: List<Item> = [] }
@@ -25,8 +25,7 @@ pub fn repack(assessment: Assessment, cargo: [Line]) -> List<Repacking> {
   var repackings = List<Repacking>(), start = 0
   for at, saved in boxes {
     invariant 0 <= start <= lines.size
-    invariant lines[start..]
-      == boxes[at..].flat_map(it => lines_of(it.box.items, rates.get(it.box.currency)))
+    invariant lines[start..] == lines_in(boxes[at..], rates)
     invariant lines_sent(repackings, rates) == without_empty(cargo[..start])
     invariant repackings.map(it => it.saved) == boxes[..at]
 

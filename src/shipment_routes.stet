@@ -88,7 +88,7 @@ fn follow_suggestion(
   })
 }
 
-// The planner's proof is about lines. This covers the way from those back to the saved boxes.
+// proofs/recheck.stet proves this on the store's word. Here it's checked on the rows themselves.
 fn confirm_within_limits(state: State, boxes: [SavedBox], consignment_id: Str) {
   if not boxes.any(saved => saved.box.consignment == consignment_id) { return }
 

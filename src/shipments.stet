@@ -1,9 +1,11 @@
 // Groups a sender's boxes into shipments, and works out how much allowance each one has.
+part proofs/same_allowance
+
 import error
 import time { Date }
 import unicode
 import ./allowance { Allowance, Line, Usage, centavos_in, value_of }
-import ./boxes { Item, SavedBox }
+import ./boxes { Item, SavedBox, booked_on }
 import ./bulletin { Bulletin }
 import ./consignments { Consignment }
 import ./limits { Limits }
@@ -25,7 +27,7 @@ pub fn shipments_in(bulletin: Bulletin, boxes: [SavedBox], year: Int) -> List<Sh
     shipment.is_made_of(bulletin, boxes) and shipment.consignment.schedule.arrival.year == year
   }
 
-  claim result.sorted((one, other) => one.is_ahead_of(other))
+  claim result.strictly_sorted((one, other) => one.is_ahead_of(other))
 
   var shipments = List<Shipment>()
   groups = boxes.group_by(saved => saved.box.consignment)
@@ -55,7 +57,7 @@ spec fn is_booked_for(bulletin: Bulletin, boxes: [SavedBox], id: Text, year: Int
 
 pub spec fn Shipment.is_made_of(self, bulletin: Bulletin, boxes: [SavedBox]) -> Bool {
   identical(bulletin.consignments.row(@consignment_id), some(@consignment))
-    and @boxes == boxes.filter(saved => saved.box.consignment == @consignment_id)
+    and @boxes == booked_on(boxes, @consignment_id)
 }
 
 spec fn Shipment.is_ahead_of(self, other: Shipment) -> Bool {
@@ -83,12 +85,16 @@ fn Shipment.turn(self) -> (Int, Date, Text) {
 
 // Returns a line for each item, box after box.
 fn Shipment.lines(self, rates: Map<Text, Rate>) -> List<Line> {
-  claim result == @boxes.flat_map(saved => lines_of(saved.box.items, rates.get(saved.box.currency)))
+  claim result == lines_in(@boxes, rates)
 
   @boxes.flat_map(saved => {
     rate = rates[saved.box.currency]
     saved.box.items.map(item => line_for(item, rate))
   })
+}
+
+pub spec fn lines_in(boxes: [SavedBox], rates: Map<Text, Rate>) -> [Line] {
+  boxes.flat_map(saved => lines_of(saved.box.items, rates.get(saved.box.currency)))
 }
 
 // An Assessment has a rate for every box, so none of its items is left out.
@@ -129,9 +135,9 @@ pub type Assessment {
 }
   // The lines are the shipment's items, each at the rate for its box's currency.
   claim every saved in @shipment.boxes { @rates.has(saved.box.currency) }
-  claim @lines
-    == @shipment.boxes.flat_map(saved => lines_of(saved.box.items, @rates.get(saved.box.currency)))
+  claim @lines == lines_in(@shipment.boxes, @rates)
   claim @allowance.is_left_after(@used_before, @limits)
+  claim identical(@allowance, Allowance.after(@used_before, @limits))
 
 fn Assessment.new(
   bulletin: Bulletin,
@@ -157,7 +163,7 @@ fn Assessment.new(
   }
 }
 
-spec fn Assessment.has_rates_of(self, bulletin: Bulletin) -> Bool {
+pub spec fn Assessment.has_rates_of(self, bulletin: Bulletin) -> Bool {
   every currency, rate in @rates { bulletin.is_rate_on(@shipment.consignment, currency, rate) }
 }
 
@@ -200,6 +206,7 @@ pub fn assess_year(bulletin: Bulletin, boxes: [SavedBox], year: Int) -> List<Ass
   }
 
   claim if succeeds { counts_those_ahead(result) }
+  claim if succeeds { is_year(result, bulletin, boxes, year) }
 
   limits = bulletin.limits_in(year)
   var assessments = List<Assessment>(), used = Usage {}

@@ -1,5 +1,5 @@
 // Turns the planner's choice into what a sender should take out of each box.
-part following
+part following, proofs/recheck
 
 import codec
 import error
@@ -9,12 +9,12 @@ import server/private_rows { Private }
 import server/saved_state { Tx }
 import ./access { are_boxes_of, stored_box }
 import ./allowance { centavos_in, is_within, value_of }
-import ./boxes { GiftBox, Item, SavedBox }
+import ./boxes { GiftBox, Item, SavedBox, booked_on }
 import ./bulletin { Bulletin }
-import ./money { Currency, Pesos }
+import ./money { Currency, Pesos, Rate }
 import ./planner { choose_cargo }
 import ./repacking { Repacking, lines_sent, repack, splits_no_set, without_empty }
-import ./shipments { Assessment, assess }
+import ./shipments { Assessment, assess, lines_in, lines_of }
 import ./state { State }
 
 // `repackings` has each of the shipment's boxes, whether or not anything is held from it.
@@ -63,13 +63,16 @@ pub fn approved(
   consignment_id: Str,
   suggestion_id: Str,
 ) -> Suggestion {
+  claim if assess(bulletin, boxes, consignment_id) returns assessment {
+    succeeds == (suggest(assessment)?.view().id == suggestion_id)
+  }
+
   claim if succeeds {
     suggest(assess(bulletin, boxes, consignment_id)) == result and result.view().id == suggestion_id
   }
 
   claim if succeeds {
-    result.repackings.map(it => it.saved)
-      == boxes.filter(saved => saved.box.consignment == consignment_id)
+    result.repackings.map(it => it.saved) == booked_on(boxes, consignment_id)
   }
 
   suggestion = suggest(assess(bulletin, boxes, consignment_id)) else fail out_of_date()
