@@ -6,7 +6,8 @@ import server/http { Request, Response, SignedIn }
 import server/private_rows { Private }
 import server/verbs { Verbs }
 import ./access { Viewer }
-import ./boxes { GiftBox }
+import ./boxes { GiftBox, SavedBox }
+import ./bulletin { Bulletin }
 import ./money { Currency, max_amount }
 import ./paging { Page, PageQuery }
 import ./state { State, database }
@@ -32,6 +33,8 @@ pub BoxView is Json
 
 pub fn view(id: Str, box: GiftBox) -> BoxView { BoxView { id, declared: format.Flat(box) } }
 
+// A proof can't tell which rows the store puts on a page, so privacy.stet leaves this route to
+// tests.
 fn list(caller: SignedIn<Text>, request: Request, query: PageQuery) -> Page<BoxView> {
   database.read(request, state => {
     viewer = access.viewer_for(caller)
@@ -41,17 +44,15 @@ fn list(caller: SignedIn<Text>, request: Request, query: PageQuery) -> Page<BoxV
   })
 }
 
+// The other handlers only pass their inputs on to the functions below them. Put new logic in those,
+// where privacy.stet covers it.
 fn show(caller: SignedIn<Text>, request: Request, id: Str) -> BoxView {
-  database.read(request, state => view(id, access.viewer_for(caller).box(state, id)))
+  database.read(request, state => find_box(state, access.viewer_for(caller), id))
 }
 
 fn create(caller: SignedIn<Text>, request: Request, box: GiftBox) -> Response {
   database.write(request, caller, (state, tx) => {
-    (viewer, id) = (access.writer_for(tx), tx.new_id())
-    check_declaration(state, box)
-    state.boxes.insert(viewer.key(id), Private(tx.user_id, box))
-    check_quota(state, viewer)
-    http.json_of(201, view(id, box))
+    http.json_of(201, create_box(edit state, access.writer_for(tx), tx.new_id(), box))
   })
 }
 
@@ -62,54 +63,72 @@ fn change(
   patch: http.Patch<GiftBox>,
 ) -> Response {
   database.write(request, caller, (state, tx) => {
-    viewer = access.writer_for(tx)
-    current = viewer.box(state, id)
-    check_not_sailed(state, current)
-
-    // allow(mass-assignment): the sender sets every field.
-    box = patch.applied_to(current)
-    check_declaration(state, box)
-    state.boxes.put(viewer.key(id), Private(tx.user_id, box))
-    check_quota(state, viewer)
-    http.json_of(200, view(id, box))
+    http.json_of(200, change_box(edit state, access.writer_for(tx), id, patch))
   })
 }
 
 fn delete(caller: SignedIn<Text>, request: Request, id: Str) -> Response {
   database.write(request, caller, (state, tx) => {
-    viewer = access.writer_for(tx)
-    check_not_sailed(state, viewer.box(state, id))
-    state.boxes.remove(viewer.key(id))
+    delete_box(edit state, access.writer_for(tx), id)
     http.empty(204)
   })
 }
 
-fn check_declaration(state: State, box: GiftBox) {
-  _ = error.check_field(
-    "currency",
-    state.bulletin().current_rate(box.currency),
-    "has no exchange rate yet",
-  )
+pub fn find_box(state: State, viewer: Viewer, id: Str) -> BoxView {
+  view(id, viewer.box(state, id))
+}
+
+pub fn create_box(edit state: State, viewer: Viewer, id: Str, box: GiftBox) -> BoxView {
+  check_declaration(state.bulletin(), box)
+  state.boxes.insert(viewer.key(id), Private(viewer.sender(), box))
+  check_quota(viewer.boxes(state))
+  view(id, box)
+}
+
+pub fn change_box(
+  edit state: State,
+  viewer: Viewer,
+  id: Str,
+  patch: http.Patch<GiftBox>,
+) -> BoxView {
+  current = viewer.box(state, id)
+  check_not_sailed(state.bulletin(), current)
+
+  // allow(mass-assignment): the sender sets every field.
+  box = patch.applied_to(current)
+  check_declaration(state.bulletin(), box)
+  state.boxes.put(viewer.key(id), Private(viewer.sender(), box))
+  check_quota(viewer.boxes(state))
+  view(id, box)
+}
+
+pub fn delete_box(edit state: State, viewer: Viewer, id: Str) {
+  check_not_sailed(state.bulletin(), viewer.box(state, id))
+  state.boxes.remove(viewer.key(id))
+}
+
+fn check_declaration(bulletin: Bulletin, box: GiftBox) {
+  _ = error.check_field("currency", bulletin.current_rate(box.currency), "has no exchange rate yet")
 
   // With the quota, this keeps a year's total in pesos far from overflowing.
   if box.declared_value() > max_amount {
     fail error.bad_request("A box may be worth at most 1,000,000,000 in its own currency.")
   }
 
-  check_not_sailed(state, box)
+  check_not_sailed(bulletin, box)
 }
 
-fn check_not_sailed(state: State, box: GiftBox) {
+fn check_not_sailed(bulletin: Bulletin, box: GiftBox) {
   id = box.consignment else return
-  error.check_field("consignment", state.consignments.get(id), "doesn't exist").check_open()
+  error.check_field("consignment", bulletin.consignments.get(id), "doesn't exist").check_open()
 }
 
-fn check_quota(state: State, viewer: Viewer) {
-  if state.boxes.count_under(viewer.sender()) > max_boxes_per_sender {
+fn check_quota(boxes: [SavedBox]) {
+  if boxes.size > max_boxes_per_sender {
     fail error.conflict("You have too many boxes.", code: "too_many_boxes")
   }
 
-  if viewer.boxes(state).sum(saved => saved.box.items.size) > max_items_per_sender {
+  if boxes.sum(saved => saved.box.items.size) > max_items_per_sender {
     fail error.conflict("Your boxes list too many items.", code: "too_many_items")
   }
 }

@@ -15,6 +15,7 @@ import ./accounts
 import ./box_routes
 import ./consignment_routes
 import ./customs_routes
+import ./privacy
 import ./shipment_routes
 import ./state { database, specialist_role }
 

@@ -1,9 +1,11 @@
 // Tests of the whole server. Those that take `set_up_customer` find each route by themselves.
 import server/access_test { Customer }
 import server/request_search
-import server/scenarios
+import server/scenarios { anonymous }
+import server/two_worlds
 import ./scenes {
-  add_box, add_consignment, follow, item, log_in, open_office, server_settings, shipment, sign_up,
+  add_box, add_consignment, box_json, follow, item, log_in, open_office, server_settings, shipment,
+  sign_up,
 }
 
 pub fn with_server(scene: fn()) { scenarios.run(main, settings: server_settings, scene) }
@@ -47,4 +49,23 @@ test "each route keeps senders apart" with scenarios {
 
 test "no sequence of requests breaks a rule" (seed: request_search.Seed) with scenarios {
   request_search.run(with_server, seed, set_up_customer)
+}
+
+test "Ben can't tell that Ana has a box on his ship" with scenarios {
+  set_time_limit(5m)
+
+  two_worlds.run(with_server, worlds => {
+    (cora, ana, ben) = (open_office(), sign_up("ana"), sign_up("ben"))
+    ship = add_consignment(cora, "2027-12-20")
+    _ = add_box(ben, ship, [item("phone", 3, 100), item("cup", 4, 5, set: "tea")])
+
+    // If these counted for Ben, they would change his totals, his excesses and what he has to hold.
+    secret = box_json(ship, [item("phone", 2, 1_400, :high), item("cup", 12, 5, set: "tea")])
+    _ = worlds.secretly(owner: ana, outsiders: [ben, anonymous()], () => ana.post("/boxes", secret))
+
+    _ = add_box(ben, ship, [item("soap", 1, 2)])
+    _ = ben.get("/boxes?limit=1&from={ben.get("/boxes?limit=1").text_at("next")}")
+    expect follow(ben, ship, shipment(ben, ship).text_at("suggestion.id")).status() == 200
+    worlds.also_get(["/allowance/2027", "/boxes?limit=1"])
+  })
 }

@@ -5,7 +5,7 @@ import json { Json }
 import time { Date, Year }
 import server/http { Request, Response, SignedIn, Staff }
 import server/verbs { Verbs }
-import ./access
+import ./access { Viewer }
 import ./allowance { Allowance, Excess, Usage, value_of }
 import ./box_routes { BoxView }
 import ./boxes { SavedBox }
@@ -28,7 +28,7 @@ pub fn add_routes(edit router: http.Router<Text>) {
   })
 }
 
-data Summary is Json {
+pub data Summary is Json {
   consignment: Text,
   stage: Stage,
   arrival: Date,
@@ -54,8 +54,12 @@ fn summarize(assessment: Assessment) -> Summary {
   }
 }
 
-data ShipmentView { summary: Flat<Summary>, suggestion: SuggestionView?, boxes: List<BoxView> }
+pub data ShipmentView { summary: Flat<Summary>, suggestion: SuggestionView?, boxes: List<BoxView> }
 ShipmentView is Json { writes_null = true }
+
+pub fn shipment_view(state: State, viewer: Viewer, consignment_id: Str) -> ShipmentView {
+  view(assess(state.bulletin(), viewer.boxes(state), consignment_id))
+}
 
 fn view(assessment: Assessment) -> ShipmentView {
   ShipmentView {
@@ -66,10 +70,7 @@ fn view(assessment: Assessment) -> ShipmentView {
 }
 
 fn show_own(caller: SignedIn<Text>, request: Request, id: Str) -> ShipmentView {
-  database.read(
-    request,
-    state => view(assess(state.bulletin(), access.viewer_for(caller).boxes(state), id)),
-  )
+  database.read(request, state => shipment_view(state, access.viewer_for(caller), id))
 }
 
 data Approval is Json { suggestion: Text }
@@ -98,19 +99,21 @@ fn confirm_within_limits(state: State, boxes: [SavedBox], consignment_id: Str) {
   }
 }
 
-data YearView is Json { used: Usage, left: Usage, shipments: List<Summary> }
+pub data YearView is Json { used: Usage, left: Usage, shipments: List<Summary> }
 
 fn show_year(caller: SignedIn<Text>, request: Request, year: Year) -> YearView {
-  database.read(request, state => {
-    assessments = assess_year(state.bulletin(), access.viewer_for(caller).boxes(state), year)
-    used = assessments.last()?.used_after() else Usage {}
-    left = Allowance.after(used, state.bulletin().limits_in(year))
-    YearView {
-      used,
-      left: Usage { shipments: left.shipments, value: left.value },
-      shipments: assessments.map(summarize),
-    }
-  })
+  database.read(request, state => year_view(state, access.viewer_for(caller), year))
+}
+
+pub fn year_view(state: State, viewer: Viewer, year: Year) -> YearView {
+  assessments = assess_year(state.bulletin(), viewer.boxes(state), year)
+  used = assessments.last()?.used_after() else Usage {}
+  left = Allowance.after(used, state.bulletin().limits_in(year))
+  YearView {
+    used,
+    left: Usage { shipments: left.shipments, value: left.value },
+    shipments: assessments.map(summarize),
+  }
 }
 
 data SenderView is Json { sender: Text, name: Text, summary: Flat<Summary> }
@@ -142,7 +145,5 @@ fn list_senders(
 }
 
 fn inspect(caller: Staff<Text>, request: Request, id: Str, sender: Str) -> ShipmentView {
-  database.read(request, state => {
-    view(assess(state.bulletin(), access.inspector_for(caller, sender).boxes(state), id))
-  })
+  database.read(request, state => shipment_view(state, access.inspector_for(caller, sender), id))
 }
