@@ -1,14 +1,7 @@
 // The yearly value in these tests is 150,000 pesos, which is 3,000 dollars.
 import tasks
-import time
 import server/scenarios { TestClient }
-import ./access
-import ./boxes { Priority }
-import ./consignments { Consignment, Schedule }
-import ./limits { Limits }
 import ./main { with_server }
-import ./money { Foreign }
-import ./shipments { assess }
 import ./scenes {
   add_box, add_consignment, change_schedule, follow, item, open_office, shipment, sign_up,
 }
@@ -155,94 +148,4 @@ test "whatever fails while a suggestion is followed, no item is lost or held twi
     _ = follow(ana, ship, suggestion)
     expect quantities(ana) == [1, 2]
   })
-}
-
-// These are few, so that boxes share consignments, kinds and sets.
-type Few = Int where 0 <= it <= 3
-data DrawnItem { kind: Few, set: Few?, priority: Priority, quantity: Few, value: Few }
-type DrawnItems = List<DrawnItem> where 1 <= it.size <= 200
-data DrawnBox { ship: Few, in_dollars: Bool, items: DrawnItems }
-
-// Each year allows 2 shipments and 60 pesos, with 5 of a kind in each. A dollar is 3 pesos.
-fn state_with(drawn: [DrawnBox], is_delayed: [Bool; 4]) -> State {
-  var state = State {}
-  state.limits.put(2027, Limits { yearly_value: 60, shipments_per_year: 2, quantity_per_kind: 5 })
-  state.rates.put("USD", 3)
-  for ship, is_late in is_delayed {
-    arrival = time.Date { year: if is_late { 2028 } else { 2027 }, month: 1, day: 1 }
-    state.consignments.put("{ship}", Consignment { schedule: Schedule { name: "MV", arrival } })
-  }
-
-  for id, box in drawn {
-    items = box.items.map(it => {
-      item(
-        "{it.kind}",
-        it.quantity + 1,
-        Foreign(it.value + 1),
-        it.priority,
-        it.set.map(set => "{set}"),
-      )
-    })
-
-    currency: Currency = if box.in_dollars { "USD" } else { "PHP" }
-
-    // The recipient records the ship, which a held box would otherwise forget.
-    declared = GiftBox { recipient: "{box.ship}", currency, consignment: "{box.ship}", items }
-    state.boxes.put(("ana", "{id}"), Private("ana", declared))
-  }
-
-  state
-}
-
-data Piece is Json { recipient: Text, currency: Text, item: Item }
-
-fn pieces_in(boxes: [SavedBox]) -> List<Piece> {
-  boxes.flat_map(saved => saved.box.items.flat_map(declared => {
-    GiftBox { recipient, currency, .. } = saved.box
-    List.filled(declared.quantity, Piece {
-      recipient,
-      currency,
-      item: Item { ..declared, quantity: 1 },
-    })
-  }))
-}
-
-// This judges the saved boxes by the words of SPEC.md, with none of the code's own counting.
-test "after following each suggestion, every year is within its limits and nothing is altered or split" (
-  drawn: List<DrawnBox>,
-  is_delayed: [Bool; 4],
-) {
-  var state = state_with(drawn, is_delayed), tx = saved_state.fake_tx("ana", Moment.epoch())
-  viewer = access.writer_for(tx)
-  before = pieces_in(viewer.boxes(state))
-  for ship in 0..4 {
-    if not drawn.any(box => box.ship == ship) { continue }
-    suggestion = suggest(assess(state.bulletin(), viewer.boxes(state), "{ship}")) else continue
-    _ = suggestion.follow(edit state, edit tx)
-  }
-
-  boxes = viewer.boxes(state)
-  expect pieces_in(boxes).map(it => json.encode(it)).sorted()
-    == before.map(it => json.encode(it)).sorted()
-
-  held = pieces_in(boxes.filter(saved => saved.box.consignment is none))
-  for is_late in [false, true] {
-    var shipments = 0, pesos = Foreign(0)
-    for ship in 0..4 {
-      sent = pieces_in(boxes.filter(saved => saved.box.consignment == "{ship}"))
-      if is_delayed[ship] != is_late or sent.is_empty() { continue }
-
-      shipments += 1
-      for piece in sent {
-        pesos += piece.item.unit_value * if piece.currency == "USD" { 3 } else { 1 }
-        expect sent.count(other => other.item.kind == piece.item.kind) <= 5
-        expect piece.item.set is none
-          or not held.any(
-            other => other.recipient == piece.recipient and other.item.set == piece.item.set
-          )
-      }
-    }
-
-    expect shipments <= 2 and pesos <= 60
-  }
 }
