@@ -19,12 +19,26 @@ pub fn follow_approved(
     saves_just(changed(offer.repackings), result, tx.user_id, old state, state)
   }
 
+  claim if succeeds {
+    state.consignments.row(consignment_id)?.schedule.stage == :open
+      and spares_other_consignments(consignment_id, old state, state)
+  }
+
   claim if fails { identical(state, old state) }
 
   boxes = access.writer_for(tx).boxes(state)
   suggestion = approved(state.bulletin(), boxes, consignment_id, suggestion_id)
   proof booked_boxes_are_in_order(boxes, consignment_id)
-  suggestion.follow(edit state, edit tx)
+  held_ids = suggestion.follow(edit state, edit tx)
+  proof saving_spares_other_consignments(
+    changed(suggestion.repackings),
+    held_ids,
+    tx.user_id,
+    old state,
+    state,
+    consignment_id,
+  )
+  held_ids
 }
 
 // Moves what's held from each box into one for the same recipient, on no consignment, and returns
@@ -143,28 +157,13 @@ pub spec fn changes_only(ids: [Text], sender: Str, before: State, after: State) 
   }
 }
 
-proof fn one_more_is_saved(
-  done: [Repacking],
-  held_ids: [Text],
-  it: Repacking,
-  held_id: Text,
-  sender: Str,
-  before: State,
-  midway: State,
-  after: State,
-) {
-  require saves_just(done, held_ids, sender, before, midway)
-  require not held_ids.has(it.saved.id), not done.any(other => other.saved.id == it.saved.id)
-  require is_saved(it, held_id, sender, midway, after)
-  require changes_only([it.saved.id, held_id], sender, midway, after)
-  claim saves_just(done + [it], held_ids + [held_id], sender, before, after)
-
-  prove not held_ids.has(held_id) and not done.any(other => other.saved.id == held_id)
-  prove every at, other in done { is_saved(other, held_ids[at], sender, before, after) }
-  prove is_saved(it, held_id, sender, before, after)
-}
-
-proof fn booked_boxes_are_in_order(boxes: [SavedBox], consignment_id: Str) {
-  require boxes.strictly_sorted((one, other) => one.id < other.id)
-  claim booked_on(boxes, consignment_id).strictly_sorted((one, other) => one.id < other.id)
+// No box is put on any other consignment, taken off one or changed there.
+pub spec fn spares_other_consignments(consignment_id: Str, before: State, after: State) -> Bool {
+  every key: (Text, Text) {
+    was_on = stored_box(before, key.0, key.1)?.consignment
+    is_on = stored_box(after, key.0, key.1)?.consignment
+    identical(after.boxes.row(key), before.boxes.row(key))
+      or ((was_on is none or was_on == consignment_id)
+        and (is_on is none or is_on == consignment_id))
+  }
 }

@@ -107,6 +107,8 @@ pub State is saved_state.Stored {
       })
     })
 
-    tx.guard_rule("the boxes of a consignment that has sailed don't change", only_ashore)
+    kept_only_ashore =
+      tx.keeps_rule("the boxes of a consignment that has sailed don't change", only_ashore)
+    proved require kept_only_ashore
   }
 }

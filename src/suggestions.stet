@@ -1,5 +1,5 @@
 // Turns the planner's choice into what a sender should take out of each box.
-part following, proofs/recheck
+part following, proofs/recheck, proofs/saving
 
 import codec
 import error
