@@ -37,6 +37,16 @@ test "a set matters as much as its most important part" {
   ]) == [0, 4, 1]
 }
 
+test "among equals a set ranks by its whole value, and a loose line by one piece" {
+  tea = [line("cup", 4, 100, set: "tea"), line("pot", 1, 300, set: "tea")]
+  expect sent([line("tv", 2, 699.99), tea[0], tea[1]]) == [0, 4, 1]
+  expect sent([tea[0], tea[1], line("tv", 2, 700.01)]) == [0, 0, 1]
+
+  // In a tie, the set stands where its first line does.
+  expect sent([tea[0], line("tv", 2, 700), tea[1]]) == [4, 0, 1]
+  expect sent([line("tv", 2, 700), tea[0], tea[1]]) == [1, 0, 0]
+}
+
 test "nothing travels once the year's shipments are used up" {
   expect choose_cargo([line("soap", 1, 1, :high)], left_after(3, 0))[0].quantity == 0
 }

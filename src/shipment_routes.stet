@@ -6,7 +6,7 @@ import time { Date, Year }
 import server/http { Request, Response, SignedIn, Staff }
 import server/verbs { Verbs }
 import ./access { Viewer }
-import ./allowance { Allowance, Excess, Usage, value_of }
+import ./allowance { Allowance, Excess, Usage, centavos_in, is_within, value_of }
 import ./box_routes { BoxView }
 import ./boxes { SavedBox }
 import ./consignments { Stage }
@@ -40,6 +40,12 @@ pub data Summary is Json {
 }
 
 fn summarize(assessment: Assessment) -> Summary {
+  claim result.within_limits == is_within(assessment.lines, assessment.allowance)
+  claim result.within_limits == result.excesses.is_empty()
+  claim result.value.units == centavos_in(assessment.lines)
+  claim result.year == assessment.shipment.consignment.schedule.arrival.year
+  claim result.used_before == assessment.used_before
+
   consignment = assessment.shipment.consignment
   excesses = assessment.allowance.excesses(assessment.lines)
   Summary {
