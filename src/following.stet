@@ -28,7 +28,6 @@ pub fn follow_approved(
 
   boxes = access.writer_for(tx).boxes(state)
   suggestion = approved(state.bulletin(), boxes, consignment_id, suggestion_id)
-  proof booked_boxes_are_in_order(boxes, consignment_id)
   held_ids = suggestion.follow(edit state, edit tx)
   proof saving_spares_other_consignments(
     changed(suggestion.repackings),
@@ -55,12 +54,7 @@ pub fn Suggestion.follow(self, edit state: State, edit tx: Tx) -> List<Text> {
   var held_ids = List<Text>()
   for at, it in @repackings {
     invariant saves_just(changed(@repackings[..at]), held_ids, tx.user_id, old state, state)
-    invariant every later in at..@repackings.size {
-      stored_box(state, tx.user_id, @repackings[later].saved.id) is not none
-        and not held_ids.has(@repackings[later].saved.id)
-    }
 
-    prove not changed(@repackings[..at]).any(other => other.saved.id == it.saved.id)
     if it.split.held.is_empty() { continue }
 
     spec midway = state

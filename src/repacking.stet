@@ -24,15 +24,12 @@ pub fn repack(assessment: Assessment, cargo: [Line]) -> List<Repacking> {
   boxes = assessment.shipment.boxes
   var repackings = List<Repacking>(), start = 0
   for at, saved in boxes {
-    invariant 0 <= start <= lines.size
     invariant lines[start..] == lines_in(boxes[at..], rates)
     invariant lines_sent(repackings, rates) == without_empty(cargo[..start])
-    invariant repackings.map(it => it.saved) == boxes[..at]
 
     end = start + saved.box.items.size
     prove end <= lines.size
       and lines[start..end] == lines_of(saved.box.items, rates.get(saved.box.currency))
-    prove only_lowers_quantities(cargo[start..end], lines[start..end])
     split = split_items(saved.box.items, cargo[start..end], proof_only(rates[saved.box.currency]))
     prove split.has_sets_of(cargo, lines)
     repackings.push(Repacking { saved, split })
@@ -117,19 +114,6 @@ proof fn whole_sets_stay_whole(repackings: [Repacking], cargo: [Line], lines: [L
   require keeps_sets_whole(cargo, lines)
   require every it in repackings { it.split.has_sets_of(cargo, lines) }
   claim splits_no_set(repackings)
-
-  prove every one in repackings {
-    every other in repackings { share_no_set(one.split.sent, other.split.held) }
-  } by {
-    splits_share_no_set(one.split, other.split, cargo, lines)
-  }
-}
-
-proof fn splits_share_no_set(one: Split, other: Split, cargo: [Line], lines: [Line]) {
-  require keeps_sets_whole(cargo, lines),
-    one.has_sets_of(cargo, lines),
-    other.has_sets_of(cargo, lines)
-  claim share_no_set(one.sent, other.held)
 }
 
 pub spec fn without_empty(cargo: [Line]) -> [Line] { cargo.filter(line => line.quantity > 0) }

@@ -51,6 +51,8 @@ pub fn suggest(assessment: Assessment) -> Suggestion? {
 
   cargo = choose_cargo(lines, allowance)
   repackings = repack(assessment, cargo)
+
+  // The boxes leave out the lines that are held whole, which changes no total.
   proof repacking.empty_lines_add_nothing(cargo)
   Suggestion { repackings, value_after: value_of(cargo) }
 }

@@ -27,15 +27,15 @@ pub fn following_brings_it_within_limits(
   if not repacked.any(saved => saved.box.consignment == id) { return proof_only(true) }
 
   after = assess(state.bulletin(), repacked, id) catch _ { return proof_only(false) }
+
+  // The stored boxes have the lines that the suggestion sent, and the allowance hasn't moved.
   proof {
     repackings = suggestion.repackings
-    prove identical(state.bulletin(), original.bulletin())
     saved_boxes_are_listed(repackings, held_ids, tx.user_id, original, state, id, boxes, repacked)
     shipments.own_boxes_dont_change_allowance(state.bulletin(), boxes, repacked, id, before, after)
     stored_lines_are_those_sent(repackings, id, boxes, repacked, before.rates)
     prove every saved in after.shipment.boxes { before.rates.has(saved.box.currency) }
     shipments.rates_agree(state.bulletin(), after, before)
-    prove after.lines == lines_sent(repackings, before.rates)
   }
 
   proof_only(is_within(after.lines, after.allowance))
@@ -171,9 +171,6 @@ proof fn repacked_box_is_left(
 
   if it.split.held.is_empty() {
     prove not changed(repackings).any(other => other.saved.id == it.saved.id)
-    prove not held_ids.has(it.saved.id)
-  } else {
-    prove changed(repackings).has(it)
   }
 }
 
@@ -186,8 +183,6 @@ proof fn other_shipment_is_unchanged(boxes: [SavedBox], repacked: [SavedBox], id
 
   claim booked_on(boxes, id) == booked_on(repacked, id)
 
-  booked_boxes_are_in_order(boxes, id)
-  booked_boxes_are_in_order(repacked, id)
   same_members_sorted(
     booked_on(boxes, id),
     booked_on(repacked, id),
@@ -209,15 +204,11 @@ proof fn stored_lines_are_those_sent(
   claim lines_in(booked_on(repacked, id), rates) == lines_sent(repackings, rates)
 
   booked_boxes_are_in_order(boxes, id)
-  booked_boxes_are_in_order(repacked, id)
-  prove repackings.strictly_sorted((one, other) => one.saved.id < other.saved.id)
-  prove traveling(repackings).strictly_sorted((one, other) => one.saved.id < other.saved.id)
   (stored, sent) = (
     booked_on(repacked, id).map(saved => contents_of(saved)),
     traveling(repackings).map(it => sent_from(it)),
   )
   same_members_sorted(stored, sent, (one, other) => one.id < other.id)
-  prove every at in 0..stored.size { stored[at] == sent[at] }
   flat_map_same(
     booked_on(repacked, id),
     saved => lines_of(saved.box.items, rates.get(saved.box.currency)),

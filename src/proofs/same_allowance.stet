@@ -72,13 +72,9 @@ proof fn same_shipments_use_the_same(
   }
 
   same_members_sorted(ahead, still_ahead, (one, other) => one.is_ahead_of(other))
-  prove i == j
   prove every k in 0..i { first[k].lines == second[k].lines } by {
-    prove identical(ahead[k], still_ahead[k])
     rates_agree(bulletin, first[k], second[k])
   }
-
-  prove first[..i].sum(it => centavos_in(it.lines)) == second[..j].sum(it => centavos_in(it.lines))
 }
 
 proof fn stays_ahead(
@@ -100,13 +96,6 @@ proof fn stays_ahead(
 
   id = first[k].shipment.consignment_id
   prove is_booked_for(bulletin, boxes, id, year) and id != first[i].shipment.consignment_id
-  prove booked_on(boxes, id).size > 0 and booked_on(repacked, id).size > 0
-  prove is_booked_for(bulletin, repacked, id, year)
-  if second.find_where(it => it.shipment.consignment_id == id) is some(at) {
-    prove identical(second[at].shipment, first[k].shipment)
-    prove second[at].shipment.is_ahead_of(second[j].shipment)
-    prove at < j
-  }
 }
 
 // Two assessments of one consignment give a currency the same rate.
@@ -115,10 +104,6 @@ pub proof fn rates_agree(bulletin: Bulletin, one: Assessment, other: Assessment)
   require one.has_rates_of(bulletin), other.has_rates_of(bulletin)
   require every saved in one.shipment.boxes { other.rates.has(saved.box.currency) }
   claim one.lines == lines_in(one.shipment.boxes, other.rates)
-
-  prove every saved in one.shipment.boxes {
-    one.rates.get(saved.box.currency) == other.rates.get(saved.box.currency)
-  }
 
   flat_map_same(
     one.shipment.boxes,

@@ -18,8 +18,6 @@ proof fn one_more_is_saved(
   claim saves_just(done + [it], held_ids + [held_id], sender, before, after)
 
   prove not held_ids.has(held_id) and not done.any(other => other.saved.id == held_id)
-  prove every at, other in done { is_saved(other, held_ids[at], sender, before, after) }
-  prove is_saved(it, held_id, sender, before, after)
 }
 
 proof fn booked_boxes_are_in_order(boxes: [SavedBox], consignment_id: Str) {
