@@ -17,11 +17,12 @@ SPEC.md leaves these open. Each has the answer that the service gives today.
 3. A suggestion never changes a value that I declared, and never loses or adds an item.
 4. A suggestion never splits a set, even one that's packed in several boxes.
 5. Nothing is held back that could have gone, or to make room for something that matters less to me.
-6. Only I can change my boxes, nobody can once they've sailed, and no other sender can see them.
+6. Only I can change my boxes, nobody can once they've sailed, and nothing that another sender is told depends on them.
 7. Only the customs specialist sets limits, exchange rates and arrivals.
 
 ## Other rules
 - A year's limits stay in force until a later year has its own. Changing them checks that year's shipments again, including those that have arrived. A year before any limits gets 409 `no_limits`.
+- Limits that list a kind twice are refused.
 - The year comes only from the arrival date that the specialist enters, which is the date in the Philippines. An overdue ship doesn't move by itself.
 - A new consignment is open. The specialist may then set any stage, to undo a mistake. Reopening one lets its boxes change again, and leaving `arrived` drops the rates that it kept.
 - A box's currency needs a rate, except PHP. Each piece is converted by itself and rounded up to the centavo, so splitting a box never changes a total.
