@@ -24,6 +24,7 @@ pub fn follow_approved(
       and spares_other_consignments(consignment_id, old state, state)
   }
 
+  claim identical(state, State { ..old state, boxes: state.boxes })
   claim if fails { identical(state, old state) }
 
   boxes = access.writer_for(tx).boxes(state)
