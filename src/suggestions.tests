@@ -116,6 +116,24 @@ test "a suggestion that's out of date changes nothing" {
   })
 }
 
+test "a request that's sent again holds nothing more, even if the shipment is over again" {
+  with_server(() => {
+    (cora, ana) = (open_office(), sign_up("ana"))
+    ship = add_consignment(cora, "2027-12-20")
+    _ = add_box(ana, ship, [item("watch", 7, 500)])
+    first = shipment(ana, ship).text_at("suggestion.id")
+    expect follow(ana, ship, first).status() == 200
+
+    // The new suggestion is also to hold one watch from that box.
+    _ = cora.put("/rates/USD", `{"pesos":51}`)
+    expect follow(ana, ship, first).status() == 409
+    expect quantities(ana) == [1, 6]
+
+    expect follow(ana, ship, shipment(ana, ship).text_at("suggestion.id")).status() == 200
+    expect quantities(ana) == [1, 1, 5]
+  })
+}
+
 test "following twice while the ship sails holds the items once, or not at all" {
   with_server(() => {
     (cora, ana) = (open_office(), sign_up("ana"))
