@@ -93,7 +93,10 @@ test "a fourth shipment is held entirely, and then isn't counted" {
     ships = List.filled_by(4, _ => add_consignment(cora, "2027-12-31"))
     for ship in ships { _ = add_box(ana, ship, [item("soap", 1, 1)]) }
 
-    expect follow(ana, ships[3], shipment(ana, ships[3]).text_at("suggestion.id")).status() == 200
+    suggestion = shipment(ana, ships[3]).text_at("suggestion.id")
+    expect follow(ana, "unknown", suggestion).status() == 404
+    expect follow(ana, ships[3], suggestion).status() == 200
+    expect follow(ana, ships[3], suggestion).text_at("error") == "out_of_date"
     expect shipment(ana, ships[3]).status() == 404
     expect ana.get("/allowance/2027").int_at("used.shipments") == 3
     expect quantities(ana) == [1, 1, 1, 1]

@@ -1,5 +1,6 @@
 // Plays generated years, and judges the stored boxes by the words of SPEC.md and NOTES.md. The
 // ledger does its own counting, and has to share none of it with the code.
+import error
 import json { Json }
 import random { Rng }
 import time
@@ -13,7 +14,7 @@ import ./money { Currency, Foreign, Millionths, Pesos }
 import ./scenes { item }
 import ./shipment_routes { shipment_view, year_view }
 import ./state { State }
-import ./suggestions { follow_approved }
+import ./suggestions { SuggestionView, follow_approved }
 
 // These are few, so that boxes share consignments, kinds and sets, and arrivals tie.
 type Few = Int where 0 <= it <= 3
@@ -260,14 +261,46 @@ fn Ledger.state_with(self, drawn: [DrawnBox]) -> State {
   state
 }
 
+// A suggestion that the sender was shown at some time.
+data Offer { ship: Int, suggestion: SuggestionView, was_followed: Bool = false }
+
+fn current_offers(state: State, tx: Tx) -> List<Offer> {
+  pieces = pieces_in(state, tx)
+  [0, 1, 2, 3].filter_map(ship => {
+    if on_board(pieces, ship).is_empty() { return none }
+    Offer { ship, suggestion: try shipment_view(state, access.writer_for(tx), "{ship}").suggestion }
+  })
+}
+
+// An approval holds just what the sender saw, and only once, however late it arrives.
+fn expect_stale_offers_refused(shown: [Offer], edit state: State, edit tx: Tx) {
+  current = current_offers(state, tx)
+  for offer in shown {
+    if offer.was_followed or not current.any(it => it.suggestion.hold == offer.suggestion.hold) {
+      (ship, id) = ("{offer.ship}", offer.suggestion.id)
+      expect follow_approved(edit state, edit tx, ship, id) fails error.Error { status: 409, .. }
+    }
+  }
+}
+
 // Plays the events, and then follows whatever suggestions are left.
 fn play_years(drawn: [DrawnBox], voyages: [Voyage; 4], first_limits: DrawnLimits, events: [Event]) {
   var ledger = Ledger { limits: first_limits.entered(), voyages }
   var state = ledger.state_with(drawn), tx = saved_state.fake_tx("ana", Moment.epoch())
   ledger.expect_years_as_shown(state, tx)
+
+  var shown = List<Offer>()
   for event in events + List.filled_by(4, ship => Event.follow(ship)) {
+    for offer in current_offers(state, tx) {
+      shown.push_unique(Offer {
+        ..offer,
+        was_followed: event is :follow(ship) and ship == offer.ship,
+      })
+    }
+
     ledger.play(edit state, edit tx, event)
     ledger.expect_years_as_shown(state, tx)
+    expect_stale_offers_refused(shown, edit state, edit tx)
   }
 
   // Whoever gets the allowance first, only what has sailed can leave a year over its limits.
@@ -304,6 +337,20 @@ test "the same holds in busy years" (seed: u64) {
     events = List.filled_by(12, _ => draw_event(edit rng))
     play_years(drawn, voyages, draw_limits(edit rng), events)
   }
+}
+
+// Each round takes a little more from the same boxes, so suggestions often look like earlier ones.
+test "the same holds as the limits tighten step by step" (seed: u64) {
+  var rng = random.new(seed)
+  drawn = List.filled_by(2, _ => DrawnBox { ..draw_box(edit rng), ship: 0 })
+  loosest = DrawnLimits { pesos: 7, shipments: 7, quantity: 7, phones: none }
+
+  var events = List<Event>()
+  for step in reverse 0..7 {
+    events += [:set_2027_limits(DrawnLimits { ..loosest, pesos: step, quantity: step }), :follow(0)]
+  }
+
+  play_years(drawn, [Voyage { stage: :open, is_delayed: false, day: 0 }; 4], loosest, events)
 }
 
 fn draw_box(edit rng: Rng) -> DrawnBox {
