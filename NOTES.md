@@ -31,7 +31,7 @@ SPEC.md leaves these open. Each has the answer that the service gives today.
 - A suggestion takes the shipments ahead of it as they're declared now. So if several in a year are over, following the first may leave less to hold from the next.
 - A shipment that has sailed is still checked, but gets no suggestion.
 - Following a suggestion moves what's held from each box into a box for the same recipient, on no consignment. A box that's held whole keeps its id. The sender books those later, and has to book all of a set's boxes together to keep it whole.
-- If what should be held has changed since the sender saw the suggestion, or it has been followed already, following it gets 409 `out_of_date`.
+- If what should be held has changed since the sender saw the suggestion, or it has been followed already, following it gets 409 `out_of_date`. A sender who refills a box to just what it had gets the same suggestion, and may follow it again.
 - A box lists 1 to 200 items, of up to 10,000 pieces each, and is worth at most 1,000,000,000 in its own currency. A value is above zero, with up to three decimal places. A rate is at most 1,000 pesos, with up to six.
 - A kind, a set or a consignment has a name of up to 40 characters. A description or a recipient has up to 200.
 - A sender may keep 1,000 boxes that list 10,000 items, counting past years'. Following a suggestion may go over that, and they then have to delete some before they can save another.

@@ -77,6 +77,10 @@ pub fn approved(
     result.repackings.map(it => it.saved) == booked_on(boxes, consignment_id)
   }
 
+  // If everything has been held already, there's no shipment to assess.
+  _ = error.found(bulletin.consignments.get(consignment_id))
+  if not boxes.any(saved => saved.box.consignment == consignment_id) { fail out_of_date() }
+
   suggestion = suggest(assess(bulletin, boxes, consignment_id)) else fail out_of_date()
   if suggestion.view().id != suggestion_id { fail out_of_date() }
   suggestion
@@ -95,7 +99,8 @@ pub spec fn changed(repackings: [Repacking]) -> [Repacking] {
 pub data Hold { box: Text, currency: Currency, items: List<Item> }
 pub Hold is Json
 
-// `id` is a hash of `hold`, so it names exactly what the sender was shown.
+// `id` is a hash of `hold`, so it names exactly what the sender was shown. It also covers how many
+// pieces stay in those boxes, so taking the same items out of them again needs a new approval.
 pub data SuggestionView { id: Text, hold: List<Hold>, value_after: Pesos }
 pub SuggestionView is Json
 
@@ -109,8 +114,13 @@ pub fn Suggestion.view(self) -> SuggestionView {
     Hold { box: it.saved.id, currency: it.saved.box.currency, items: it.split.held }
   })
 
+  staying = @repackings.filter_map(it => {
+    if it.split.held.is_empty() { return none }
+    it.split.sent.sum(item => item.quantity)
+  })
+
   SuggestionView {
-    id: codec.hex(sha256.sha256(json.encode(hold))),
+    id: codec.hex(sha256.sha256(json.encode(hold) + json.encode(staying))),
     hold,
     value_after: @value_after,
   }
