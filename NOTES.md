@@ -6,7 +6,7 @@ SPEC.md leaves these open. Each has the answer that the service gives today.
 - **Which shipment gets the allowance first?** Those that have arrived, then those at sea, then those still open, and within each by arrival date and then by the consignment's age. So a box that can still be repacked is never cleared at the cost of one that can't.
 - **Does a shipment that's over a limit use up allowance?** Yes: its whole value, and one shipment. If customs doesn't count a shipment on which duty was paid, the service is too strict.
 - **Is a quantity limit for a shipment or for a year?** For one shipment, over all its boxes.
-- **What is a kind?** The sender's own word, compared without case or outer spaces. "shoe" and "shoes" are two kinds, so the specialist still has to read the declarations.
+- **What is a kind?** The sender's own word, compared without case, extra spaces or invisible characters. "shoe" and "shoes" are two kinds, so the specialist still has to read the declarations.
 - **What if the year's shipments are used up?** The suggestion is to hold everything. Nothing then travels, so no shipment is counted.
 - **Which exchange rate applies?** The specialist's current one, until the consignment is marked as arrived. It then keeps the rates of that moment.
 - **Who is a sender?** An account. Anyone may sign up, and nothing stops one person from having two, or knows what they sent with another forwarder.

@@ -1,8 +1,7 @@
 // What's left of a sender's allowance, and whether one shipment is within it.
 import json { Json }
-import unicode
 import ./boxes { Priority }
-import ./limits { Count, Limits, YearlyValue }
+import ./limits { Count, Limits, YearlyValue, name_key }
 import ./money { Pesos, UnitPesos }
 
 pub type Pieces = Int where 0 <= it <= 10_000
@@ -38,7 +37,7 @@ pub fn Allowance.after(used: Usage, limits: Limits) -> Allowance {
   Allowance {
     shipments: max(limits.shipments_per_year - used.shipments, 0),
     value: max(limits.yearly_value - used.value, 0),
-    quantities: Map.of(limits.kinds, limit => (unicode.name_key(limit.kind), limit.quantity)),
+    quantities: Map.of(limits.kinds, limit => (name_key(limit.kind), limit.quantity)),
     other_quantity: limits.quantity_per_kind,
   }
 }
@@ -54,7 +53,7 @@ pub spec fn Allowance.is_left_after(self, used: Usage, limits: Limits) -> Bool {
       limits.lists(kind) or @quantity_of(kind) == limits.quantity_per_kind
     }
     and if limits.lists_each_kind_once() {
-      every limit in limits.kinds { @quantity_of(unicode.name_key(limit.kind)) == limit.quantity }
+      every limit in limits.kinds { @quantity_of(name_key(limit.kind)) == limit.quantity }
     }
 }
 
@@ -84,9 +83,7 @@ pub spec fn keeps_limits(lines: [Line], used: Usage, limits: Limits) -> Bool {
     and every kind: Text {
       limits.lists(kind) or pieces_of(lines, kind) <= limits.quantity_per_kind
     }
-    and every limit in limits.kinds {
-      pieces_of(lines, unicode.name_key(limit.kind)) <= limit.quantity
-    }
+    and every limit in limits.kinds { pieces_of(lines, name_key(limit.kind)) <= limit.quantity }
 }
 
 // To be within the allowance is to keep to every limit that the specialist entered, or to send

@@ -1,7 +1,7 @@
 // A box, as its sender declares it.
 import json { Json }
 import unicode
-import ./limits { Label }
+import ./limits { Label, name_key }
 import ./money { Amount, Currency, Foreign }
 
 pub type Description = Text
@@ -25,7 +25,7 @@ pub data Item {
 pub Item is Json
 
 pub spec fn Item.set_key(self) -> Text? {
-  if @set is some(name) { unicode.name_key(name) } else { none }
+  if @set is some(name) { name_key(name) } else { none }
 }
 
 pub type Items = List<Item> where 1 <= it.size <= 200

@@ -7,6 +7,13 @@ import ./money { Pesos }
 pub type Label = Text
   where not unicode.trim(it).is_empty() and it.char_count() <= 40, "must have 1 to 40 characters"
 
+// Two labels name the same kind or set if they have the same key. Besides case, it ignores what a
+// reader can't see: invisible characters, and which spaces stand between the words.
+pub fn name_key(label: Str) -> Text {
+  visible = unicode.split_where(label, unicode.is_default_ignorable).join("")
+  unicode.name_key(unicode.words(visible).join(" "))
+}
+
 pub type Count = Int where 0 <= it <= 1_000_000
 pub type YearlyValue = Pesos where 0 <= it <= 1_000_000_000
 
@@ -24,14 +31,14 @@ pub Limits is Json
 pub fn Limits.repeats_a_kind(self) -> Bool {
   claim result == not @lists_each_kind_once()
 
-  Set.of(@kinds.map(limit => unicode.name_key(limit.kind))).size < @kinds.size
+  Set.of(@kinds.map(limit => name_key(limit.kind))).size < @kinds.size
 }
 
 // `State.rules` sees to it that this is true of all limits that are saved.
 pub spec fn Limits.lists_each_kind_once(self) -> Bool {
-  @kinds.all_distinct(limit => unicode.name_key(limit.kind))
+  @kinds.all_distinct(limit => name_key(limit.kind))
 }
 
 pub spec fn Limits.lists(self, kind_key: Str) -> Bool {
-  @kinds.any(limit => unicode.name_key(limit.kind) == kind_key)
+  @kinds.any(limit => name_key(limit.kind) == kind_key)
 }

@@ -3,12 +3,11 @@ part proofs/same_allowance
 
 import error
 import time { Date }
-import unicode
 import ./allowance { Allowance, Line, Usage, centavos_in, value_of }
 import ./boxes { Item, SavedBox, booked_on }
 import ./bulletin { Bulletin }
 import ./consignments { Consignment }
-import ./limits { Limits }
+import ./limits { Limits, name_key }
 import ./money { Rate, to_pesos }
 
 // All of one sender's boxes in one consignment.
@@ -104,7 +103,7 @@ pub spec fn lines_of(items: [Item], rate: Rate?) -> [Line] {
 
 pub spec fn line_of(item: Item, rate: Rate) -> Line {
   Line {
-    kind: unicode.name_key(item.kind),
+    kind: name_key(item.kind),
     set: item.set_key(),
     priority: item.priority,
     quantity: item.quantity,
@@ -116,8 +115,8 @@ fn line_for(item: Item, rate: Rate) -> Line {
   claim result == line_of(item, rate)
 
   Line {
-    kind: unicode.name_key(item.kind),
-    set: item.set.map(name => unicode.name_key(name)),
+    kind: name_key(item.kind),
+    set: item.set.map(name => name_key(name)),
     priority: item.priority,
     quantity: item.quantity,
     unit_value: to_pesos(item.unit_value, rate),

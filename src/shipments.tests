@@ -1,4 +1,5 @@
 import random { Rng }
+import unicode
 import ./limits { KindLimit, Label }
 import ./scenes { item }
 
