@@ -1,6 +1,8 @@
 import server/scenarios { kill, start }
 import ./main { with_server }
-import ./scenes { add_box, add_consignment, box_json, change_schedule, item, open_office, sign_up }
+import ./scenes {
+  add_box, add_consignment, box_json, change_schedule, follow, item, open_office, shipment, sign_up,
+}
 
 with scenarios
 
@@ -58,5 +60,26 @@ test "a box can be unbooked, moved and deleted only until it sails" {
     expect ana.delete("/boxes/{id}").text_at("error") == "sailed"
     expect ana.delete("/boxes/{spare}").status() == 204
     expect ana.get("/boxes").int_at("items.size") == 1
+  })
+}
+
+test "a sender whom a suggestion took over the quota can still book what was held" {
+  set_time_limit(120s)
+
+  with_server(() => {
+    (cora, ana) = (open_office(), sign_up("ana"))
+    (ship, later) = (add_consignment(cora, "2027-12-20"), add_consignment(cora, "2028-02-01"))
+    far_off = add_consignment(cora, "2030-01-01")
+    for _ in 0..49 { _ = add_box(ana, far_off, List.filled(200, item("a", 1, 1))) }
+
+    items = List.filled_by(200, at => item("{at}", if at == 0 { 13 } else { 1 }, 1))
+    sent = "/boxes/{add_box(ana, ship, items)}"
+    followed = follow(ana, ship, shipment(ana, ship).text_at("suggestion.id"))
+    held = "/boxes/{followed.text_at("held_boxes.0")}"
+
+    expect ana.patch(held, json.object().put("consignment", later).finish()).status() == 200
+    expect ana.patch(sent, `{"consignment":null}`).status() == 200
+    expect ana.patch(held, box_json(later, items[..2])).text_at("error") == "too_many_items"
+    expect ana.post("/boxes", box_json(later, items[..1])).text_at("error") == "too_many_items"
   })
 }
