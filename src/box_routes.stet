@@ -91,6 +91,19 @@ pub fn change_box(
   id: Str,
   patch: http.Patch<GiftBox>,
 ) -> BoxView {
+  // Following a suggestion can double a full quota. That doesn't stop its sender from booking,
+  // unbooking, correcting or lightening a box.
+  claim if viewer.box(old state, id) returns before
+      and patch.applied_to(before) returns after
+      and viewer.boxes(old state) returns kept
+      and (check_not_sailed((old state).bulletin(), before) succeeds)
+      and (check_declaration((old state).bulletin(), after) succeeds)
+      and after.items.size <= before.items.size
+      and kept.size <= 2_000
+      and kept.sum(saved => saved.box.items.size) <= 20_000 {
+    succeeds
+  }
+
   current = viewer.box(state, id)
   check_not_sailed(state.bulletin(), current)
 
