@@ -80,8 +80,8 @@ pub fn find_box(state: State, viewer: Viewer, id: Str) -> BoxView {
 
 pub fn create_box(edit state: State, viewer: Viewer, id: Str, box: GiftBox) -> BoxView {
   check_declaration(state.bulletin(), box)
+  check_quota(viewer.boxes(state), added_boxes: 1, added_items: box.items.size)
   state.boxes.insert(viewer.key(id), Private(viewer.sender(), box))
-  check_quota(viewer.boxes(state))
   view(id, box)
 }
 
@@ -110,8 +110,8 @@ pub fn change_box(
   // allow(mass-assignment): the sender sets every field.
   box = patch.applied_to(current)
   check_declaration(state.bulletin(), box)
+  check_quota(viewer.boxes(state), added_boxes: 0, added_items: box.items.size - current.items.size)
   state.boxes.put(viewer.key(id), Private(viewer.sender(), box))
-  check_quota(viewer.boxes(state))
   view(id, box)
 }
 
@@ -136,12 +136,15 @@ fn check_not_sailed(bulletin: Bulletin, box: GiftBox) {
   error.check_field("consignment", bulletin.consignments.get(id), "doesn't exist").check_open()
 }
 
-fn check_quota(boxes: [SavedBox]) {
-  if boxes.size > max_boxes_per_sender {
+// Following a suggestion may split every box and item, so a change that adds nothing gets twice the
+// quota. It needs some limit, since a held box can be booked and split again.
+fn check_quota(boxes: [SavedBox], added_boxes: Int, added_items: Int) {
+  scale = if added_items > 0 { 1 } else { 2 }
+  if boxes.size + added_boxes > max_boxes_per_sender * scale {
     fail error.conflict("You have too many boxes.", code: "too_many_boxes")
   }
 
-  if boxes.sum(saved => saved.box.items.size) > max_items_per_sender {
+  if boxes.sum(saved => saved.box.items.size) + added_items > max_items_per_sender * scale {
     fail error.conflict("Your boxes list too many items.", code: "too_many_items")
   }
 }

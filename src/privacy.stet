@@ -103,9 +103,9 @@ pub fn creating_a_box_is_private(
   proved require look_alike(one, other, viewer)
   claim result
 
+  proof own_boxes_are_the_same(one, other, viewer)
   first = outcome(() => box_routes.create_box(edit one, viewer, id, box))
   second = outcome(() => box_routes.create_box(edit other, viewer, id, box))
-  proof own_boxes_are_the_same(one, other, viewer)
   proof_only(identical(first, second))
 }
 
@@ -119,9 +119,9 @@ pub fn changing_a_box_is_private(
   proved require look_alike(one, other, viewer)
   claim result
 
+  proof own_boxes_are_the_same(one, other, viewer)
   first = outcome(() => box_routes.change_box(edit one, viewer, id, patch))
   second = outcome(() => box_routes.change_box(edit other, viewer, id, patch))
-  proof own_boxes_are_the_same(one, other, viewer)
   proof_only(identical(first, second))
 }
 

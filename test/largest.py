@@ -30,7 +30,7 @@ def call(token, method, path, body=None, status=200):
     reply = connection.getresponse()
     text = reply.read()
     connection.close()
-    if status != 201:
+    if status != 201 and method != "PATCH":
         print(f"{time.monotonic() - began:.2f} s, {len(text)} bytes: {method} {path}")
     assert reply.status == status, (method, path, reply.status, text[:300])
     return json.loads(text) if text else None
@@ -78,6 +78,32 @@ def fill_and_follow(cora, ship, name, box_count, refusal):
     return token, suggestion["value_after"]
 
 
+def follow_and_rebook(cora):
+    """Doubles a full quota by following, books all that was held, and then splits it again."""
+    token = call(None, "POST", "/join", {"name": "dan", "password": PASSWORD})["token"]
+    ship = call(cora, "POST", "/consignments", {"name": "MV", "arrival": "2028-12-20"}, 201)["id"]
+    for number in range(MAX_ITEMS // MAX_ITEMS_PER_BOX):
+        box = largest_box(ship, number, MAX_ITEMS_PER_BOX)
+        box["items"] = [dict(item, unit_value=0.001, set=None) for item in box["items"]]
+        call(token, "POST", "/boxes", box, 201)
+
+    path = f"/consignments/{ship}/shipment"
+
+    def hold_all_but(quantity):
+        limits = {"yearly_value": 10**9, "shipments_per_year": 3, "quantity_per_kind": quantity}
+        call(cora, "PUT", "/limits/2028", limits)
+        approval = {"suggestion": call(token, "GET", path)["suggestion"]["id"]}
+        return call(token, "POST", f"{path}/hold", approval)["held_boxes"]
+
+    booking = {"consignment": ship}
+    for held in hold_all_but(1):
+        call(token, "PATCH", f"/boxes/{held}", booking)
+
+    refusal = call(token, "PATCH", f"/boxes/{hold_all_but(2)[0]}", booking, 409)
+    assert refusal["error"] == "too_many_items"
+    assert call(token, "GET", path)["value"] == 2 * MAX_ITEMS
+
+
 server = start()
 try:
     cora = call(None, "POST", "/login", {"name": "cora", "password": PASSWORD})["token"]
@@ -97,6 +123,8 @@ try:
     for token, value in senders:
         shipment = call(token, "GET", f"/consignments/{ship}/shipment")
         assert shipment["within_limits"] and shipment["value"] == value
+
+    follow_and_rebook(cora)
 
     server.terminate()
     assert server.wait(30) == 0
