@@ -9,6 +9,7 @@ import time
 MAX_BOXES = 1_000
 MAX_ITEMS = 10_000
 MAX_ITEMS_PER_BOX = 200
+SENDERS_PER_PAGE = 50
 PASSWORD = "a long password"
 
 
@@ -57,6 +58,15 @@ def largest_box(consignment, number, size):
     return {"recipient": recipient, "currency": "XXX", "consignment": consignment, "items": items}
 
 
+def senders_on(cora, ship):
+    """Yields the specialist's list of senders, page after page."""
+    cursor = ""
+    while cursor is not None:
+        page = call(cora, "GET", f"/consignments/{ship}/senders?from={cursor}")
+        yield from page["items"]
+        cursor = page["next"]
+
+
 def fill_and_follow(cora, ship, name, box_count, refusal):
     """Fills a new sender's quota and follows the suggestion. Returns their token and what's sent."""
     token = call(None, "POST", "/join", {"name": name, "password": PASSWORD})["token"]
@@ -67,7 +77,7 @@ def fill_and_follow(cora, ship, name, box_count, refusal):
     assert call(token, "GET", "/boxes?limit=100")["items"]
     used = call(token, "GET", "/allowance/2027")["used"]
     assert used == {"shipments": 1, "value": box_count * 10**12}
-    sender = call(cora, "GET", f"/consignments/{ship}/senders")["items"][-1]["sender"]
+    sender = list(senders_on(cora, ship))[-1]["sender"]
     suggestion = call(cora, "GET", f"/consignments/{ship}/senders/{sender}")["suggestion"]
 
     # This splits every box, and has to work even though the sender is at the quota.
@@ -104,6 +114,21 @@ def follow_and_rebook(cora):
     assert call(token, "GET", path)["value"] == 2 * MAX_ITEMS
 
 
+def list_a_crowded_ship(cora):
+    """Fills a page of senders, each with a full quota of kinds that are costly to compare."""
+    ship = call(cora, "POST", "/consignments", {"name": "MV", "arrival": "2027-12-20"}, 201)["id"]
+    names = [f"sender{number}" for number in range(SENDERS_PER_PAGE)]
+    kinds = [str(number).rjust(40, "\N{MUSICAL SYMBOL EIGHTH NOTE}") for number in range(MAX_ITEMS)]
+    items = [{"description": "x", "kind": kind, "quantity": 10_000, "unit_value": 1} for kind in kinds]
+    box = {"recipient": "x", "currency": "PHP", "consignment": ship}
+    for name in names:
+        token = call(None, "POST", "/join", {"name": name, "password": PASSWORD})["token"]
+        for at in range(0, MAX_ITEMS, MAX_ITEMS_PER_BOX):
+            call(token, "POST", "/boxes", dict(box, items=items[at : at + MAX_ITEMS_PER_BOX]), 201)
+
+    assert [sender["name"] for sender in senders_on(cora, ship)] == names
+
+
 server = start()
 try:
     cora = call(None, "POST", "/login", {"name": "cora", "password": PASSWORD})["token"]
@@ -125,6 +150,7 @@ try:
         assert shipment["within_limits"] and shipment["value"] == value
 
     follow_and_rebook(cora)
+    list_a_crowded_ship(cora)
 
     server.terminate()
     assert server.wait(30) == 0
