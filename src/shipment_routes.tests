@@ -115,3 +115,48 @@ test "the specialist sees each sender in a consignment once, and what they shoul
     expect ben.get(path).status() == 403 and ben.get(anas_path).status() == 403
   })
 }
+
+// A sender's boxes on the ship that's listed, and on another. Each has 200 items.
+type BoxCount = Int where 0 <= it <= 25
+data DrawnSender { on_board: BoxCount, elsewhere: BoxCount }
+type DrawnLimit = Int where 1 <= it <= 6
+
+test "pages list each sender once, and end at their limit or once 10,000 items have been read" (
+  drawn: [DrawnSender; 5],
+  limit: DrawnLimit,
+) {
+  set_time_limit(5m)
+
+  with_server(() => {
+    cora = open_office()
+    (ship, other) = (add_consignment(cora, "2027-12-20"), add_consignment(cora, "2027-06-01"))
+    items = List.filled(200, item("a", 1, 1))
+    var unlisted = Deque<(Text, Int)>()
+    for at, it in drawn {
+      (name, boxes) = ("sender{at}", it.on_board + it.elsewhere)
+      sender = sign_up(name)
+      for box in 0..boxes {
+        _ = add_box(sender, if box < it.on_board { ship } else { other }, items)
+      }
+
+      if it.on_board > 0 { unlisted.push_back((name, boxes * items.size)) }
+    }
+
+    var from = ""
+    loop {
+      page = cora.get("/consignments/{ship}/senders?limit={limit}&from={from}")
+      var names = List<Text>(), items_read = 0
+      while names.size < limit and items_read < 10_000 {
+        (name, item_count) = unlisted.pop_front() else break
+        names.push(name)
+        items_read += item_count
+      }
+
+      expect List.filled_by(page.int_at("items.size"), at => page.text_at("items.{at}.name"))
+        == names
+      expect (page.json_at("next") == "null") == unlisted.is_empty()
+      if unlisted.is_empty() { break }
+      from = page.text_at("next")
+    }
+  })
+}
