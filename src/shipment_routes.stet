@@ -122,6 +122,9 @@ pub fn year_view(state: State, viewer: Viewer, year: Year) -> YearView {
   }
 }
 
+// A page of senders ends early once their boxes list this many items, to bound its time and memory.
+const items_per_page = 10_000
+
 data SenderView is Json { sender: Text, name: Text, summary: Flat<Summary> }
 
 fn list_senders(
@@ -132,12 +135,18 @@ fn list_senders(
 ) -> Page<SenderView> {
   (summaries, next) = database.read(request, state => {
     _ = error.found(state.consignments.get(id))
-    var senders = state.senders_in(id, query.from, query.limit + 1)
-    next_sender = if senders.size > query.limit { senders.pop() } else { none }
-    checked = senders.map(sender => {
+    var checked = List<(Text, Summary)>(), items_read = 0
+    var next_sender: Text? = none
+    for sender in state.senders_in(id, query.from, query.limit + 1) {
+      if checked.size == query.limit or items_read >= items_per_page {
+        next_sender = sender
+        break
+      }
+
       boxes = access.inspector_for(caller, sender).boxes(state)
-      (sender, summarize(assess(state.bulletin(), boxes, id)))
-    })
+      items_read += boxes.sum(saved => saved.box.items.size)
+      checked.push((sender, summarize(assess(state.bulletin(), boxes, id))))
+    }
 
     (checked, next_sender)
   })
