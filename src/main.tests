@@ -1,7 +1,7 @@
 // Tests of the whole server. Those that take `set_up_customer` find each route by themselves.
 import server/access_test { Customer }
 import server/request_search
-import server/scenarios { anonymous }
+import server/scenarios { TestClient, anonymous }
 import server/two_worlds
 import ./scenes {
   add_box, add_consignment, box_json, follow, item, log_in, open_office, server_settings, shipment,
@@ -67,5 +67,41 @@ test "Ben can't tell that Ana has a box on his ship" with scenarios {
     _ = ben.get("/boxes?limit=1&from={ben.get("/boxes?limit=1").text_at("next")}")
     expect follow(ben, ship, shipment(ben, ship).text_at("suggestion.id")).status() == 200
     worlds.also_get(["/allowance/2027", "/boxes?limit=1"])
+  })
+}
+
+fn with_key(sender: TestClient, number: Int) -> TestClient {
+  sender.with_header("idempotency-key", "request-{number}")
+}
+
+test "a retry adds no second box, and only a small reply is kept for it" with scenarios {
+  with_server(() => {
+    (cora, ana) = (open_office(), sign_up("ana"))
+    ship = add_consignment(cora, "2027-12-20")
+    small = box_json(ship, List.filled(50, item("soap", 1, 1)))
+    id = with_key(ana, 0).post("/boxes", small).text_at("id")
+    expect with_key(ana, 0).post("/boxes", small).text_at("id") == id
+
+    large = box_json(ship, List.filled(200, item("soap", 1, 1)))
+    expect with_key(ana, 1).post("/boxes", large).status() == 201
+    expect with_key(ana, 1).post("/boxes", large).text_at("error") == "already_done"
+    expect ana.get("/boxes").int_at("items.size") == 2
+  })
+}
+
+test "each sender has 4,000 idempotency keys, and can still write without one" with scenarios {
+  set_time_limit(5m)
+
+  with_server(() => {
+    (cora, ana) = (open_office(), sign_up("ana"))
+    box = box_json(add_consignment(cora, "2027-12-20"), [item("soap", 1, 1)])
+    path = "/boxes/{with_key(ana, 0).post("/boxes", box).text_at("id")}"
+    for number in 1..4_000 {
+      expect with_key(ana, number).patch(path, `{}`).status() == 200
+    }
+
+    expect with_key(ana, 4_000).patch(path, `{}`).status() == 429
+    expect ana.patch(path, `{}`).status() == 200
+    expect with_key(sign_up("ben"), 0).post("/boxes", box).status() == 201
   })
 }
