@@ -35,3 +35,4 @@ SPEC.md leaves these open. Each has the answer that the service gives today.
 - A box lists 1 to 200 items, of up to 10,000 pieces each, and is worth at most 1,000,000,000 in its own currency. A value is above zero, with up to three decimal places. A rate is at most 1,000 pesos, with up to six.
 - A kind, a set or a consignment has a name of up to 40 characters. A description or a recipient has up to 200.
 - A sender may keep 1,000 boxes that list 10,000 items, counting past years'. Following a suggestion may go over that. They then can't add a box or an item, but can make any other change until they're over twice the quota.
+- A write that repeats an `idempotency-key` within a day isn't done again. It gets the first reply, or 409 `already_done` if that was over 8 KiB. An account may use 4,000 keys a day, and then gets 429 for a new one.

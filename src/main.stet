@@ -27,6 +27,11 @@ claim never uses private_rows.read_as except [
   state.State.rules,
 ]
 
+// A write's reply is kept for a day under its idempotency key. Together, these bound the memory
+// that one account can take that way.
+const max_kept_reply_bytes = 8_192
+const max_keys_per_account = 4_000
+
 fn add_routes(edit router: http.Router<Text>) {
   accounts.add_routes(edit router)
   customs_routes.add_routes(edit router)
@@ -48,13 +53,15 @@ fn main() {
 
   http_config = http.Config {
     max_body: 65_536,
+    max_kept_response: max_kept_reply_bytes,
     staff_role: specialist_role,
     logged_params: ["id"],  // The log shows each write's :id, so it mustn't be a secret.
   }
 
   // Check the settings first, since opening the data may upgrade it, and that can't be undone.
   http_config.validate(host)
-  with saved_state.Store = database.open() {
+  options = saved_state.Options { max_idempotency_keys_per_caller: max_keys_per_account }
+  with saved_state.Store = database.open(options) {
     members.add_admin_from_env("SPECIALIST_NAME", "SPECIALIST_PASSWORD", database, specialist_role)
     cores.each(config.core_count(port), _ => {
       http.serve(
