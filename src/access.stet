@@ -24,6 +24,8 @@ pub fn writer_for(tx: Tx) -> Viewer {
 
 // The specialist may read any sender's boxes.
 pub fn inspector_for(_specialist: http.Staff<Text>, sender: Str) -> Viewer {
+  claim result.sender() == sender
+
   Viewer { reader: private_rows.read_as(sender) }
 }
 

@@ -64,6 +64,14 @@ pub data ShipmentView { summary: Flat<Summary>, suggestion: SuggestionView?, box
 ShipmentView is Json { writes_null = true }
 
 pub fn shipment_view(state: State, viewer: Viewer, consignment_id: Str) -> ShipmentView {
+  // The reply has the verdict and the suggestion for all of the viewer's boxes.
+  spec assessment = assess(state.bulletin(), viewer.boxes(state), consignment_id)
+  claim succeeds == (assessment succeeds)
+  claim if succeeds {
+    result.summary.value == summarize(assessment)
+      and result.suggestion == suggest(assessment)?.view()
+  }
+
   view(assess(state.bulletin(), viewer.boxes(state), consignment_id))
 }
 
@@ -112,6 +120,18 @@ fn show_year(caller: SignedIn<Text>, request: Request, year: Year) -> YearView {
 }
 
 pub fn year_view(state: State, viewer: Viewer, year: Year) -> YearView {
+  spec year_checked = assess_year(state.bulletin(), viewer.boxes(state), year)
+  claim succeeds == state.bulletin().has_limits_for(year)
+  claim if succeeds {
+    result.used.shipments == year_checked.size
+      and result.used.value.units == year_checked.sum(it => centavos_in(it.lines))
+  }
+
+  claim if succeeds and state.bulletin().limits_in(year) returns limits {
+    result.left.shipments == max(limits.shipments_per_year - result.used.shipments, 0)
+      and result.left.value.units == max(limits.yearly_value.units - result.used.value.units, 0)
+  }
+
   assessments = assess_year(state.bulletin(), viewer.boxes(state), year)
   used = assessments.last()?.used_after() else Usage {}
   left = Allowance.after(used, state.bulletin().limits_in(year))

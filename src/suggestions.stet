@@ -108,6 +108,7 @@ pub fn Suggestion.view(self) -> SuggestionView {
   // The sender is shown just what following it would hold.
   claim result.hold == changed(@repackings)
     .map(it => Hold { box: it.saved.id, currency: it.saved.box.currency, items: it.split.held })
+  claim result.value_after == @value_after
 
   hold = @repackings.filter_map(it => {
     if it.split.held.is_empty() { return none }
