@@ -42,16 +42,18 @@ pub fn Bulletin.current_rate(self, currency: Str) -> Rate? {
 pub fn Bulletin.rate_on(self, consignment: Consignment, currency: Str) -> Rate {
   claim @is_rate_on(consignment, currency, result)
 
-  consignment.rates_on_arrival?.get(currency)
-    else @current_rate(currency)
-    else panic("a currency never loses its rate")
+  if currency != home_currency and consignment.rates_on_arrival is some(kept) {
+    return kept.get(currency) else panic("a consignment keeps every rate when it arrives")
+  }
+
+  @current_rate(currency) else panic("a currency never loses its rate")
 }
 
 pub spec fn Bulletin.is_rate_on(self, consignment: Consignment, currency: Str, rate: Rate) -> Bool {
-  if consignment.rates_on_arrival is some(kept) and kept.has(currency) {
-    kept.get(currency) == rate
-  } else if currency == "PHP" {
+  if currency == "PHP" {
     rate == 1
+  } else if consignment.rates_on_arrival is some(kept) {
+    kept.get(currency) == rate
   } else {
     @rates.row(currency) == rate
   }
