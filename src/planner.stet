@@ -24,6 +24,7 @@ pub fn choose_cargo(lines: [Line], allowance: Allowance) -> List<Line> {
       }
     }
 
+    // Whatever has had its turn sends all that it can.
     invariant every i in 0..lines.size {
       every earlier in 0..turn {
         if go_together(lines, order[earlier], i) {
@@ -39,6 +40,7 @@ pub fn choose_cargo(lines: [Line], allowance: Allowance) -> List<Line> {
       load.add_set(lines, sets.get(lines[at].set) else panic("every line is in a group"))
     }
 
+    // A turn only adds to its own lines, so it spoils no earlier one.
     prove covers(load.cargo, before)
     prove every i in 0..lines.size { go_together(lines, at, i) or load.cargo[i] == before[i] }
     prove every i in 0..lines.size {
