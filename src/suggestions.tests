@@ -190,3 +190,40 @@ test "whatever fails while a suggestion is followed, no item is lost or held twi
     expect quantities(ana) == [1, 2]
   })
 }
+
+// Returns open consignments for March, June and December of 2027.
+fn add_three_consignments(specialist: TestClient) -> (Text, Text, Text) {
+  (
+    add_consignment(specialist, "2027-03-15"),
+    add_consignment(specialist, "2027-06-15"),
+    add_consignment(specialist, "2027-12-20"),
+  )
+}
+
+test "December's medicine isn't held for March's phones, which can't all go" {
+  with_server(() => {
+    (cora, ana) = (open_office(), sign_up("ana"))
+    (march, _, december) = add_three_consignments(cora)
+    _ = add_box(ana, march, [item("phone", 30, 100)])
+    _ = add_box(ana, december, [item("medicine", 10, 20)])
+
+    waiting = shipment(ana, december)
+    expect waiting.json_at("within_limits") == "false"
+    expect waiting.json_at("excesses") == `[{"limit":"value","declared":10000.00,"allowed":0.00}]`
+    expect waiting.json_at("suggestion") == "null"
+    expect waiting.text_at("settle_first") == march
+
+    senders = "/consignments/{december}/senders"
+    expect cora.get("{senders}/{cora.get(senders).text_at("items.0.sender")}").body == waiting.body
+
+    first = shipment(ana, march)
+    expect first.json_at("settle_first") == "null"
+    expect first.int_at("suggestion.hold.0.items.0.quantity") == 28
+    expect follow(ana, march, first.text_at("suggestion.id")).status() == 200
+
+    after = shipment(ana, december)
+    expect after.json_at("within_limits") == "true"
+    expect after.json_at("used_before") == `{"shipments":1,"value":10000.00}`
+    expect after.json_at("suggestion") == "null" and after.json_at("settle_first") == "null"
+  })
+}
