@@ -1,5 +1,5 @@
 // Turns the planner's choice into what a sender should take out of each box.
-part following, proofs/recheck, proofs/saving
+part following, proofs/recheck, proofs/saving, proofs/without_need
 
 import codec
 import error
@@ -8,13 +8,14 @@ import sha256
 import server/private_rows { Private }
 import server/saved_state { Tx }
 import ./access { are_boxes_of, stored_box }
-import ./allowance { centavos_in, is_within, value_of }
+import ./allowance { Allowance, Usage, centavos_in, is_within, value_of }
 import ./boxes { GiftBox, Item, SavedBox, booked_on }
 import ./bulletin { Bulletin }
+import ./cargo_rules { sends_all_it_can }
 import ./money { Currency, Pesos, Rate }
 import ./planner { choose_cargo }
 import ./repacking { Repacking, lines_sent, repack, splits_no_set, without_empty }
-import ./shipments { Assessment, assess, lines_in, lines_of }
+import ./shipments { Assessment, assess, assess_year, lines_in, lines_of }
 import ./state { State }
 
 // `repackings` has each of the shipment's boxes, whether or not anything is held from it.

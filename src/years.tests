@@ -136,11 +136,14 @@ fn Ledger.ships_in(self, year: Int, pieces: [Piece]) -> List<Int> {
   ships
 }
 
+fn Ledger.ships_ahead(self, pieces: [Piece], ship: Int) -> List<Int> {
+  ships = @ships_in(@voyages[ship].year(), pieces)
+  copy ships[..(ships.find(ship) else panic("it has something on board"))]
+}
+
 // Whether a ship that has some of `pieces` could bring `cargo` instead.
 fn Ledger.allows(self, pieces: [Piece], ship: Int, cargo: [Piece]) -> Bool {
-  year = @voyages[ship].year()
-  (limits, ships) = (@limits_in(year), @ships_in(year, pieces))
-  ahead = ships[..(ships.find(ship) else panic("it has something on board"))]
+  (limits, ahead) = (@limits_in(@voyages[ship].year()), @ships_ahead(pieces, ship))
   pesos = ahead.sum(other => @pesos(other, on_board(pieces, other))) + @pesos(ship, cargo)
   has_few_enough = cargo.all(piece => {
     listed = limits.kinds.first_where(limit => is_same_name(limit.kind, piece.item.kind))
@@ -150,6 +153,10 @@ fn Ledger.allows(self, pieces: [Piece], ship: Int, cargo: [Piece]) -> Bool {
 
   cargo.is_empty()
     or (ahead.size < limits.shipments_per_year and pesos <= limits.yearly_value and has_few_enough)
+}
+
+fn Ledger.is_open_and_over(self, pieces: [Piece], ship: Int) -> Bool {
+  @voyages[ship].stage is :open and not @allows(pieces, ship, on_board(pieces, ship))
 }
 
 fn Ledger.expect_years_as_shown(self, state: State, tx: Tx) {
@@ -181,8 +188,7 @@ fn Ledger.follow(self, edit state: State, edit tx: Tx, ship: Int) {
   if declared.is_empty() { return }
 
   offered = shipment_view(state, access.writer_for(tx), "{ship}").suggestion
-  expect (offered is not none)
-    == (@voyages[ship].stage is :open and not @allows(before, ship, declared))
+  expect (offered is not none) == @is_open_and_over(before, ship)
 
   suggestion = offered else return
   _ = follow_approved(edit state, edit tx, "{ship}", suggestion.id)
@@ -197,6 +203,10 @@ fn Ledger.follow(self, edit state: State, edit tx: Tx, ship: Int) {
   held = suggestion.hold.flat_map(hold => pieces_of("{ship}", false, hold.currency, hold.items))
   expect in_any_order(sent + held) == in_any_order(declared)
   expect @allows(before, ship, sent) and @pesos(ship, sent) == suggestion.value_after
+
+  // Nothing that's held would fit, even with the earlier ships that are open and over left empty.
+  unsettled = @ships_ahead(before, ship).filter(other => @is_open_and_over(before, other))
+  settled = before.filter(piece => not unsettled.any(other => piece.ship == "{other}"))
   for piece in held {
     expect not sent.any(other => other.is_in_set_with(piece))
 
@@ -206,7 +216,7 @@ fn Ledger.follow(self, edit state: State, edit tx: Tx, ship: Int) {
       held.filter(it => it.is_in_set_with(piece))
     }
 
-    expect not @allows(before, ship, sent + more)
+    expect not @allows(settled, ship, sent + more)
   }
 }
 
