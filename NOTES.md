@@ -11,7 +11,6 @@ SPEC.md leaves these open. Each has the answer that the service gives today.
 - **Which exchange rate applies?** The specialist's current one, until the consignment is marked as arrived. It then keeps the rates of that moment.
 - **Who is a sender?** An account. Anyone may sign up, and nothing stops one person from having two, or knows what they sent with another forwarder. The quotas are for each account, so someone with many can fill the server's memory or slow everyone's writes. No route disables an account or changes a password. The alternative is for the specialist to admit and manage senders.
 - **Should past years' boxes count toward a sender's quota?** They do, and they can't be deleted, so a sender who ships 1,000 items a year can add no box after ten years. The alternative is a quota for each year, which keeps more data.
-- **What if an earlier open shipment is over a limit too?** A suggestion takes the shipments ahead of it as they're declared now. So thirty phones booked for March can make it hold December's medicine, though following March's suggestion first would leave room. The alternative is to warn of that, or to offer only the earliest suggestion.
 - **Must a held set be booked together?** No. A set that's held from several boxes stays in several, and a sender who books only one gets no warning. The alternative is to refuse that, but a set's name would then have to be unique among all of a sender's boxes.
 - **Do new limits apply to shipments that have already arrived that year?** Yes, so one that was cleared can later show as over. Limits entered under the wrong year can be overwritten, but not removed. The alternative is to keep the limits on arrival, as the rates are kept.
 - **What if an overdue ship is marked as arrived with no new date?** It keeps its estimate, even if that's in the year before. The alternative is to require the date.
@@ -21,9 +20,10 @@ SPEC.md leaves these open. Each has the answer that the service gives today.
 2. If I follow a suggestion, my shipment is within every limit.
 3. A suggestion never changes a value that I declared, and never loses or adds an item.
 4. A suggestion never splits a set, even one that's packed in several boxes.
-5. Nothing is held back that fits in what my earlier shipments leave, or to make room for something that matters less to me.
+5. Nothing is held back that could have gone, or to make room for something that matters less to me. Earlier shipments that have sailed, or are within their limits, keep what they use. But I'm never told to hold something for want of allowance that's taken by an earlier shipment of mine which is still open and over a limit.
 6. Only I can change my boxes, nobody can once they've sailed, and nothing that another sender is told depends on them.
 7. Only the customs specialist sets limits, exchange rates and arrivals.
+8. If my open shipment is over a limit, I get either a suggestion or a pointer to a shipment of mine that has one.
 
 ## Other rules
 - A year's limits stay in force until a later year has its own. A year before any limits gets 409 `no_limits`.
@@ -34,6 +34,7 @@ SPEC.md leaves these open. Each has the answer that the service gives today.
 - A suggestion keeps items by priority, then the dearest first, then in the order they were declared. It may hold part of an item's quantity, unless the item is in a set. It doesn't search for the fullest possible load.
 - A set is the items of one shipment with the same `set` name, compared as kinds are. It ranks by its most important item, and then by its whole value.
 - A shipment that has sailed is still checked, but gets no suggestion.
+- An open shipment waits if it exceeds the yearly value or the number of shipments, and an open shipment ahead of it in its sender's year is over any limit. It's still checked, but gets no suggestion, and `settle_first` names the consignment of the first such shipment. Following any suggestion for it gets 409 `out_of_date`. A shipment that exceeds only quantities doesn't wait.
 - Following a suggestion moves what's held from each box into a box for the same recipient, on no consignment. A box that's held whole keeps its id. The sender books those later.
 - If what should be held has changed since the sender saw the suggestion, or it has been followed already, following it gets 409 `out_of_date`. A sender who refills a box to just what it had gets the same suggestion, and may follow it again.
 - A box lists 1 to 200 items, of up to 10,000 pieces each, and is worth at most 1,000,000,000 in its own currency. A value is above zero, with up to three decimal places. A rate is at most 1,000 pesos, with up to six.

@@ -69,11 +69,15 @@ pub spec fn pieces_of(lines: [Line], kind: Str) -> Int {
   lines.sum(line => if line.kind == kind { line.quantity } else { 0 })
 }
 
-// Sending nothing doesn't count as a shipment.
 pub spec fn is_within(lines: [Line], allowance: Allowance) -> Bool {
+  is_within_yearly(lines, allowance)
+    and every kind: Text { pieces_of(lines, kind) <= allowance.quantity_of(kind) }
+}
+
+// These are the limits that a year's shipments share. Sending nothing doesn't count as a shipment.
+pub spec fn is_within_yearly(lines: [Line], allowance: Allowance) -> Bool {
   (allowance.shipments > 0 or every line in lines { line.quantity == 0 })
     and centavos_in(lines) <= allowance.value.units
-    and every kind: Text { pieces_of(lines, kind) <= allowance.quantity_of(kind) }
 }
 
 // Whether a shipment of these lines, on top of what's used, keeps to what the specialist entered.
@@ -108,6 +112,12 @@ pub Excess is Json { tag = :member("limit") }
 pub fn Allowance.excesses(self, lines: [Line]) -> List<Excess> {
   claim result.is_empty() == is_within(lines, self)
 
+  @yearly_excesses(lines) + @quantity_excesses(lines)
+}
+
+pub fn Allowance.yearly_excesses(self, lines: [Line]) -> List<Excess> {
+  claim result.is_empty() == is_within_yearly(lines, self)
+
   var excesses = List<Excess>()
   if @shipments == 0 and lines.any(line => line.quantity > 0) { excesses.push(:shipments) }
 
@@ -116,7 +126,7 @@ pub fn Allowance.excesses(self, lines: [Line]) -> List<Excess> {
     excesses.push(:value(ValueExcess { declared: value, allowed: @value }))
   }
 
-  excesses + @quantity_excesses(lines)
+  excesses
 }
 
 fn Allowance.quantity_excesses(self, lines: [Line]) -> List<Excess> {

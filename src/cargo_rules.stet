@@ -1,6 +1,6 @@
 // The terms in which the planner's claims are written. A cargo is a shipment's lines, with each
 // quantity lowered to what travels.
-import ./allowance { Allowance, Line, centavos_in, is_within, pieces_of }
+import ./allowance { Allowance, Line, centavos_in, is_within, is_within_yearly, pieces_of }
 
 pub spec fn only_lowers_quantities(cargo: [Line], lines: [Line]) -> Bool {
   cargo.size == lines.size and every at, line in lines {
@@ -70,6 +70,25 @@ pub proof fn more_pieces_raise_totals(more: [Line], less: [Line], lines: [Line],
   claim pieces_of(less, lines[at].kind) + added <= pieces_of(more, lines[at].kind)
 
   fewer_pieces_lower_totals(less.with_item_at(at, more[at]), more, lines[at].kind)
+}
+
+// If only quantities keep something back, no other yearly value or number of shipments sends more.
+pub proof fn only_quantities_matter(
+  cargo: [Line],
+  lines: [Line],
+  allowance: Allowance,
+  roomier: Allowance,
+  at: Int,
+) {
+  require is_within_yearly(lines, allowance), sends_all_it_can(cargo, lines, allowance, at)
+  require every kind: Text { roomier.quantity_of(kind) == allowance.quantity_of(kind) }
+  claim sends_all_it_can(cargo, lines, roomier, at)
+
+  prove every other: List<Line> {
+    if fits(other, lines, roomier) { fits(other, lines, allowance) }
+  } by {
+    fewer_pieces_lower_totals(other, lines, "")
+  }
 }
 
 proof fn fewer_pieces_lower_totals(cargo: [Line], lines: [Line], kind: Str) {

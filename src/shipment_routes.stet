@@ -60,7 +60,13 @@ fn summarize(assessment: Assessment) -> Summary {
   }
 }
 
-pub data ShipmentView { summary: Flat<Summary>, suggestion: SuggestionView?, boxes: List<BoxView> }
+pub data ShipmentView {
+  summary: Flat<Summary>,
+  suggestion: SuggestionView?,
+  settle_first: Text?,
+  boxes: List<BoxView>,
+}
+
 ShipmentView is Json { writes_null = true }
 
 pub fn shipment_view(state: State, viewer: Viewer, consignment_id: Str) -> ShipmentView {
@@ -70,6 +76,7 @@ pub fn shipment_view(state: State, viewer: Viewer, consignment_id: Str) -> Shipm
   claim if succeeds {
     result.summary.value == summarize(assessment)
       and result.suggestion == suggest(assessment)?.view()
+      and result.settle_first == assessment.settle_first()
   }
 
   view(assess(state.bulletin(), viewer.boxes(state), consignment_id))
@@ -79,6 +86,7 @@ fn view(assessment: Assessment) -> ShipmentView {
   ShipmentView {
     summary: Flat(summarize(assessment)),
     suggestion: suggest(assessment)?.view(),
+    settle_first: assessment.settle_first(),
     boxes: assessment.shipment.boxes.map(saved => box_routes.view(saved.id, saved.box)),
   }
 }

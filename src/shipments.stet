@@ -3,7 +3,7 @@ part proofs/same_allowance
 
 import error
 import time { Date }
-import ./allowance { Allowance, Line, Usage, centavos_in, value_of }
+import ./allowance { Allowance, Line, Usage, centavos_in, is_within, is_within_yearly, value_of }
 import ./boxes { Item, SavedBox, booked_on }
 import ./bulletin { Bulletin }
 import ./consignments { Consignment }
@@ -131,6 +131,9 @@ pub type Assessment {
   pub readonly limits: ProofOnly<Limits>,
   pub readonly used_before: Usage,
   pub readonly allowance: Allowance,
+
+  // The consignment of the first shipment ahead of it that's open and over a limit.
+  pub readonly first_unsettled: Text?,
 }
   // The lines are the shipment's items, each at the rate for its box's currency.
   claim every saved in @shipment.boxes { @rates.has(saved.box.currency) }
@@ -143,9 +146,11 @@ fn Assessment.new(
   take shipment: Shipment,
   used_before: Usage,
   limits: Limits,
+  first_unsettled: Text?,
 ) -> Assessment {
   claim identical(result.shipment, shipment) and result.has_rates_of(bulletin)
   claim result.used_before == used_before and result.limits == limits
+  claim result.first_unsettled == first_unsettled
 
   rates = Map<Text, Rate>.of(shipment.boxes, saved => {
     (saved.box.currency, bulletin.rate_on(shipment.consignment, saved.box.currency))
@@ -159,7 +164,38 @@ fn Assessment.new(
     limits: proof_only(limits),
     used_before,
     allowance: Allowance.after(used_before, limits),
+    first_unsettled,
   }
+}
+
+// Any other shipment keeps what it uses, since it has sailed or is within its limits.
+pub spec fn Assessment.is_unsettled(self) -> Bool {
+  @shipment.consignment.schedule.stage is :open and not is_within(@lines, @allowance)
+}
+
+pub fn Assessment.is_open_and_over(self) -> Bool {
+  claim result == @is_unsettled()
+
+  @shipment.consignment.is_open() and not @allowance.excesses(@lines).is_empty()
+}
+
+// Returns the consignment that this shipment waits for, if it's short of allowance that repacking
+// an earlier one may free. Quantities are for one shipment, so it never waits for those.
+pub fn Assessment.settle_first(self) -> Text? {
+  spec is_short = not is_within_yearly(@lines, @allowance)
+  claim result
+    == if @shipment.consignment.schedule.stage is :open and is_short {
+      @first_unsettled
+    } else {
+      none
+    }
+
+  earlier = try @first_unsettled
+  if not @shipment.consignment.is_open() or @allowance.yearly_excesses(@lines).is_empty() {
+    return none
+  }
+
+  earlier
 }
 
 pub spec fn Assessment.has_rates_of(self, bulletin: Bulletin) -> Bool {
@@ -205,16 +241,24 @@ pub fn assess_year(bulletin: Bulletin, boxes: [SavedBox], year: Int) -> List<Ass
   }
 
   claim if succeeds { counts_those_ahead(result) }
+  claim if succeeds { names_first_unsettled(result) }
   claim if succeeds { is_year(result, bulletin, boxes, year) }
 
   limits = bulletin.limits_in(year)
   var assessments = List<Assessment>(), used = Usage {}
+  var first_unsettled: Text? = none
   for shipment in take shipments_in(bulletin, boxes, year) {
     invariant used.shipments == assessments.size
     invariant used.value.units == assessments.sum(earlier => centavos_in(earlier.lines))
+    invariant is_first_unsettled(first_unsettled, assessments)
+    invariant names_first_unsettled(assessments)
 
-    assessment = Assessment(bulletin, shipment, used, limits)
+    assessment = Assessment(bulletin, shipment, used, limits, first_unsettled)
     used = assessment.used_after()
+    if first_unsettled is none and assessment.is_open_and_over() {
+      first_unsettled = assessment.shipment.consignment_id
+    }
+
     assessments.push(assessment)
   }
 
@@ -226,6 +270,24 @@ spec fn counts_those_ahead(assessments: [Assessment]) -> Bool {
     assessment.used_before.shipments == at
       and assessment.used_before.value.units
         == assessments[..at].sum(earlier => centavos_in(earlier.lines))
+  }
+}
+
+spec fn names_first_unsettled(assessments: [Assessment]) -> Bool {
+  every at, assessment in assessments {
+    is_first_unsettled(assessment.first_unsettled, assessments[..at])
+  }
+}
+
+spec fn is_first_unsettled(consignment_id: Text?, ahead: [Assessment]) -> Bool {
+  if consignment_id is none {
+    return every it in ahead { not it.is_unsettled() }
+  }
+
+  any at, it in ahead {
+    it.shipment.consignment_id == consignment_id
+      and it.is_unsettled()
+      and every earlier in 0..at { not ahead[earlier].is_unsettled() }
   }
 }
 

@@ -21,11 +21,10 @@ import ./state { State }
 // `repackings` has each of the shipment's boxes, whether or not anything is held from it.
 pub data Suggestion { repackings: List<Repacking>, value_after: Pesos }
 
-// Returns none if the shipment is within its limits, or if it's too late to take anything out.
+// Returns none if the shipment is within its limits, if it's too late to take anything out, or if
+// it waits for an earlier one.
 pub fn suggest(assessment: Assessment) -> Suggestion? {
-  claim (result is not none)
-    == (assessment.shipment.consignment.schedule.stage is :open
-      and not is_within(assessment.lines, assessment.allowance))
+  claim (result is not none) == (assessment.is_unsettled() and assessment.settle_first() is none)
 
   // The boxes that it leaves are within the allowance, and are worth what it says.
   claim if result is some(suggestion) {
@@ -47,10 +46,9 @@ pub fn suggest(assessment: Assessment) -> Suggestion? {
 
   claim if result is some(suggestion) { splits_no_set(suggestion.repackings) }
 
-  Assessment { shipment, lines, allowance, .. } = assessment
-  if not shipment.consignment.is_open() or allowance.excesses(lines).is_empty() { return none }
+  if not assessment.is_open_and_over() or assessment.settle_first() is not none { return none }
 
-  cargo = choose_cargo(lines, allowance)
+  cargo = choose_cargo(assessment.lines, assessment.allowance)
   repackings = repack(assessment, cargo)
 
   // The boxes leave out the lines that are held whole, which changes no total.

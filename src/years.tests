@@ -159,6 +159,16 @@ fn Ledger.is_open_and_over(self, pieces: [Piece], ship: Int) -> Bool {
   @voyages[ship].stage is :open and not @allows(pieces, ship, on_board(pieces, ship))
 }
 
+// Returns the ship that this one waits for.
+fn Ledger.settle_first(self, pieces: [Piece], ship: Int) -> Int? {
+  (limits, ahead) = (@limits_in(@voyages[ship].year()), @ships_ahead(pieces, ship))
+  pesos = (ahead + [ship]).sum(other => @pesos(other, on_board(pieces, other)))
+  is_short = pesos > limits.yearly_value or ahead.size >= limits.shipments_per_year
+  if @voyages[ship].stage is not :open or not is_short { return none }
+
+  ahead.first_where(other => @is_open_and_over(pieces, other))
+}
+
 fn Ledger.expect_years_as_shown(self, state: State, tx: Tx) {
   pieces = pieces_in(state, tx)
   for year in 2027..=2028 {
@@ -187,10 +197,16 @@ fn Ledger.follow(self, edit state: State, edit tx: Tx, ship: Int) {
   declared = on_board(before, ship)
   if declared.is_empty() { return }
 
-  offered = shipment_view(state, access.writer_for(tx), "{ship}").suggestion
-  expect (offered is not none) == @is_open_and_over(before, ship)
+  shown = shipment_view(state, access.writer_for(tx), "{ship}")
+  waits_for = @settle_first(before, ship)
+  expect shown.settle_first == waits_for.map(other => "{other}")
+  expect (shown.suggestion is not none) == (@is_open_and_over(before, ship) and waits_for is none)
 
-  suggestion = offered else return
+  if shown.settle_first is some(earlier) {
+    expect shipment_view(state, access.writer_for(tx), earlier).suggestion is not none
+  }
+
+  suggestion = shown.suggestion else return
   _ = follow_approved(edit state, edit tx, "{ship}", suggestion.id)
 
   after = pieces_in(state, tx)
@@ -293,7 +309,8 @@ fn expect_stale_offers_refused(shown: [Offer], edit state: State, edit tx: Tx) {
   }
 }
 
-// Plays the events, and then follows whatever suggestions are left.
+// Plays the events, and then follows whatever suggestions are left. It tries every ship and then
+// goes through each year in order, which reaches those that waited.
 fn play_years(drawn: [DrawnBox], voyages: [Voyage; 4], first_limits: DrawnLimits, events: [Event]) {
   var ledger = Ledger { limits: first_limits.entered(), voyages }
   var state = ledger.state_with(drawn), tx = saved_state.fake_tx("ana", Moment.epoch())
@@ -312,6 +329,14 @@ fn play_years(drawn: [DrawnBox], voyages: [Voyage; 4], first_limits: DrawnLimits
     ledger.expect_years_as_shown(state, tx)
     expect_stale_offers_refused(shown, edit state, edit tx)
   }
+
+  for year in 2027..=2028 {
+    for ship in ledger.ships_in(year, pieces_in(state, tx)) {
+      ledger.follow(edit state, edit tx, ship)
+    }
+  }
+
+  ledger.expect_years_as_shown(state, tx)
 
   // Whoever gets the allowance first, only what has sailed can leave a year over its limits.
   pieces = pieces_in(state, tx)
