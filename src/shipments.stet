@@ -1,5 +1,5 @@
 // Groups a sender's boxes into shipments, and works out how much allowance each one has.
-part proofs/same_allowance
+part proofs/first_unsettled, proofs/same_allowance
 
 import error
 import time { Date }

@@ -1,5 +1,5 @@
 // Turns the planner's choice into what a sender should take out of each box.
-part following, proofs/recheck, proofs/saving, proofs/without_need
+part following, proofs/next_step, proofs/recheck, proofs/saving, proofs/without_need
 
 import codec
 import error
