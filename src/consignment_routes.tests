@@ -55,3 +55,51 @@ test "an overdue ship isn't marked as arrived without a date" {
     change_schedule(cora, march, `{"stage":"arrived","arrival":"2027-03-15"}`)
   })
 }
+
+// A field that's none is left out of the JSON.
+data Patch is Json { name: Text? = none, arrival: Text? = none, stage: Text? = none }
+
+test "from any stage, a change saves what it gives, unless the ship would arrive on an unstated date" {
+  with_server(() => {
+    cora = open_office()
+    estimate = "2027-12-20"
+    stages: List<Text?> = [none, "open", "sailed", "arrived"]
+    arrivals: List<Text?> = [none, estimate, "2028-01-04"]
+    names: List<Text?> = [none, "MV Ligaya"]
+    (from, stage) = (each(Stage.all).name, each(stages))
+    (arrival, name) = (each(arrivals), each(names))
+
+    ship = add_consignment(cora, estimate)
+    change_schedule(cora, ship, json.encode(Patch { stage: from, arrival: estimate }))
+    path = "/consignments/{ship}"
+    before = cora.get(path)
+    reply = cora.patch(path, json.encode(Patch { name, arrival, stage }))
+    after = cora.get(path)
+
+    if from != "arrived" and stage == "arrived" and arrival is none {
+      expect reply.status() == 400 and reply.text_at("field") == "arrival"
+      expect after.body == before.body
+    } else {
+      expect reply.status() == 200 and reply.body == after.body
+      expect after.text_at("name") == (name else "MV Mabuhay")
+      expect after.text_at("arrival") == (arrival else estimate)
+      expect after.text_at("stage") == (stage else from)
+    }
+  })
+}
+
+test "a new consignment can't start as arrived, and a null isn't a date" {
+  with_server(() => {
+    cora = open_office()
+    for arrival in ["", `,"arrival":"2027-12-20"`] {
+      body = `{"name":"MV","stage":"arrived"` + arrival + `}`
+      expect cora.post("/consignments", body).status() == 400
+    }
+
+    path = "/consignments/{add_consignment(cora, "2027-12-20")}"
+    for body in [`{"arrival":null}`, `{"stage":"arrived","arrival":null}`] {
+      refusal = cora.patch(path, body)
+      expect refusal.status() == 400 and refusal.text_at("field") == "arrival"
+    }
+  })
+}
