@@ -13,7 +13,6 @@ SPEC.md leaves these open. Each has the answer that the service gives today.
 - **Should past years' boxes count toward a sender's quota?** They do, and they can't be deleted, so a sender who ships 1,000 items a year can add no box after ten years. The alternative is a quota for each year, which keeps more data.
 - **Must a held set be booked together?** No. A set that's held from several boxes stays in several, and a sender who books only one gets no warning. The alternative is to refuse that, but a set's name would then have to be unique among all of a sender's boxes.
 - **Do new limits apply to shipments that have already arrived that year?** Yes, so one that was cleared can later show as over. Limits entered under the wrong year can be overwritten, but not removed. The alternative is to keep the limits on arrival, as the rates are kept.
-- **What if an overdue ship is marked as arrived with no new date?** It keeps its estimate, even if that's in the year before. The alternative is to require the date.
 
 ## Rules that must always hold
 1. My boxes in one consignment count as one shipment, in exactly one year: the year it arrives.
@@ -24,11 +23,13 @@ SPEC.md leaves these open. Each has the answer that the service gives today.
 6. Only I can change my boxes, nobody can once they've sailed, and nothing that another sender is told depends on them.
 7. Only the customs specialist sets limits, exchange rates and arrivals.
 8. If my open shipment is over a limit, I get either a suggestion or a pointer to a shipment of mine that has one.
+9. No ship becomes arrived without the specialist stating the date.
 
 ## Other rules
 - A year's limits stay in force until a later year has its own. A year before any limits gets 409 `no_limits`.
 - Limits that list a kind twice are refused.
 - The year comes only from the arrival date that the specialist enters, which is the date in the Philippines. An overdue ship doesn't move by itself.
+- A request that takes a consignment to `arrived` from another stage has to give `arrival`, and the estimate's own date will do. Without it, it gets 400 `bad_request` with `field` set to `arrival`, and nothing changes. No other change needs a date.
 - A new consignment is open. The specialist may then set any stage, to undo a mistake. Reopening one lets its boxes change again, and leaving `arrived` drops the rates that it kept.
 - A box's currency needs a rate, except PHP. Each piece is converted by itself and rounded up to the centavo, so splitting a box never changes a total.
 - A suggestion keeps items by priority, then the dearest first, then in the order they were declared. It may hold part of an item's quantity, unless the item is in a set. It doesn't search for the fullest possible load.

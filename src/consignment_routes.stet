@@ -4,7 +4,7 @@ import json { Json }
 import time { Date }
 import server/http { Request, Response, SignedIn, Staff }
 import server/verbs { Verbs }
-import ./consignments { Consignment, Schedule, Stage }
+import ./consignments { Consignment, Schedule, ScheduleChange, Stage }
 import ./paging { Page, PageQuery }
 import ./state { database }
 
@@ -52,11 +52,12 @@ fn reschedule(
   caller: Staff<Text>,
   request: Request,
   id: Str,
-  patch: http.Patch<Schedule>,
+  change: http.Later<ScheduleChange>,
 ) -> Response {
   database.write(request, caller, (state, _) => {
     var consignment = error.found(state.consignments.get(id))
-    consignment.reschedule(patch.applied_to(consignment.schedule), state.rates.all().to_map())
+    schedule = consignment.schedule.changed_by(change.read())
+    consignment.reschedule(schedule, state.rates.all().to_map())
     state.consignments.put(id, consignment)
     http.json_of(200, view(id, consignment))
   })

@@ -12,6 +12,28 @@ pub type Stage = open | sailed | arrived
 pub data Schedule { name: Label, arrival: Date, stage: Stage = :open }
 pub Schedule is Json
 
+// The fields of a schedule that the specialist gave in one request.
+pub data ScheduleChange { name: Label? = none, arrival: Date? = none, stage: Stage? = none }
+pub ScheduleChange is Json { null_is_none = false }
+
+// A ship doesn't arrive on its estimate unless the specialist says so, since an overdue one's may
+// be in the wrong year.
+pub fn Schedule.changed_by(self, change: ScheduleChange) -> Schedule {
+  claim fails == (@stage is not :arrived and change.stage == :arrived and change.arrival is none)
+  claim if succeeds and @stage is not :arrived and result.stage is :arrived {
+    change.arrival == result.arrival
+  }
+
+  stage = change.stage else @stage
+  arrival = if stage is :arrived and @stage is not :arrived {
+    error.check_field("arrival", change.arrival, "is needed to mark a consignment as arrived")
+  } else {
+    change.arrival else @arrival
+  }
+
+  Schedule { name: change.name else @name, arrival, stage }
+}
+
 pub data Consignment { schedule: Schedule, rates_on_arrival: Map<Text, Rate>? = none }
 
 // The year isn't stored anywhere else, so a delay moves every shipment on board at once.

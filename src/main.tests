@@ -4,14 +4,16 @@ import server/request_search
 import server/scenarios { TestClient, anonymous }
 import server/two_worlds
 import ./scenes {
-  add_box, add_consignment, box_json, follow, item, log_in, open_office, server_settings, shipment,
-  sign_up,
+  add_box, add_consignment, box_json, change_schedule, follow, item, log_in, open_office,
+  server_settings, shipment, sign_up,
 }
 
 pub fn with_server(scene: fn()) { scenarios.run(main, settings: server_settings, scene) }
 
 fn set_up_customer(name: Str) -> Customer {
   cora = open_office()
+  earlier = add_consignment(cora, "2027-02-01")
+  change_schedule(cora, earlier, `{"stage":"arrived","arrival":"2027-02-01"}`)
   ship = add_consignment(cora, "2027-12-20")
   (sender, spare) = (sign_up(name), log_in(name))
   items = [item("phone", 3, 100), item("{name} soap", 1, 2)]

@@ -76,7 +76,7 @@ test "a shipment follows the exchange rate until it arrives" {
     _ = cora.put("/rates/USD", `{"pesos":55}`)
     expect shipment(ana, ship).json_at("value") == "55.00"
 
-    change_schedule(cora, ship, `{"stage":"arrived"}`)
+    change_schedule(cora, ship, `{"stage":"arrived","arrival":"2027-02-01"}`)
     _ = cora.put("/rates/USD", `{"pesos":60}`)
     change_schedule(cora, ship, `{"arrival":"2027-02-02"}`)
     expect shipment(ana, ship).json_at("value") == "55.00"
