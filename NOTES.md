@@ -1,18 +1,7 @@
 # Notes
 
 ## Open questions
-SPEC.md leaves these open. Each has the answer that the service gives today.
-
-- **Which shipment gets the allowance first?** Those that have arrived, then those at sea, then those still open, and within each by arrival date and then by the consignment's age. So a box that can still be repacked is never cleared at the cost of one that can't.
-- **Does a shipment that's over a limit use up allowance?** Yes: its whole value, and one shipment. If customs doesn't count a shipment on which duty was paid, the service is too strict.
-- **Is a quantity limit for a shipment or for a year?** For one shipment, over all its boxes.
-- **What is a kind?** The sender's own word, compared without case, extra spaces or invisible characters. "shoe" and "shoes" are two kinds, so the specialist still has to read the declarations.
-- **What if the year's shipments are used up?** The suggestion is to hold everything. Nothing then travels, so no shipment is counted.
-- **Which exchange rate applies?** The specialist's current one, until the consignment is marked as arrived. It then keeps the rates of that moment.
-- **Who is a sender?** An account. Anyone may sign up, and nothing stops one person from having two, or knows what they sent with another forwarder. The quotas are for each account, so someone with many can fill the server's memory or slow everyone's writes. No route disables an account or changes a password. The alternative is for the specialist to admit and manage senders.
-- **Should past years' boxes count toward a sender's quota?** They do, and they can't be deleted, so a sender who ships 1,000 items a year can add no box after ten years. The alternative is a quota for each year, which keeps more data.
-- **Must a held set be booked together?** No. A set that's held from several boxes stays in several, and a sender who books only one gets no warning. The alternative is to refuse that, but a set's name would then have to be unique among all of a sender's boxes.
-- **Do new limits apply to shipments that have already arrived that year?** Yes, so one that was cleared can later show as over. Limits entered under the wrong year can be overwritten, but not removed. The alternative is to keep the limits on arrival, as the rates are kept.
+None.
 
 ## Rules that must always hold
 1. My boxes in one consignment count as one shipment, in exactly one year: the year it arrives.
@@ -26,19 +15,28 @@ SPEC.md leaves these open. Each has the answer that the service gives today.
 9. No ship becomes arrived without the specialist stating the date.
 
 ## Other rules
+- A sender is an account, and anyone may sign up. No route disables an account or changes a password. Nothing stops one person from having two, each with its own allowance and quota, or knows what they sent with another forwarder.
+- Shipments that have arrived get the allowance first, then those at sea, then those still open, and within each by arrival date and then by the consignment's age. So a box that can still be repacked is never cleared at the cost of one that can't.
+- A shipment that's over a limit still uses its whole value, and one shipment.
+- A quantity limit is for one shipment, over all its boxes.
+- A kind is the sender's own word, compared without case, extra spaces or invisible characters.
 - A year's limits stay in force until a later year has its own. A year before any limits gets 409 `no_limits`.
+- Corrected limits apply to the whole year, so a shipment that has arrived and was cleared can later show as over. Limits can be overwritten, but not removed.
 - Limits that list a kind twice are refused.
 - The year comes only from the arrival date that the specialist enters, which is the date in the Philippines. An overdue ship doesn't move by itself.
 - A request that takes a consignment to `arrived` from another stage has to give `arrival`, and the estimate's own date will do. Without it, it gets 400 `bad_request` with `field` set to `arrival`, and nothing changes. No other change needs a date.
 - A new consignment is open. The specialist may then set any stage, to undo a mistake. Reopening one lets its boxes change again, and leaving `arrived` drops the rates that it kept.
+- The specialist's current exchange rates apply until a consignment is marked as arrived. It then keeps the rates of that moment.
 - A box's currency needs a rate, except PHP. Each piece is converted by itself and rounded up to the centavo, so splitting a box never changes a total.
 - A suggestion keeps items by priority, then the dearest first, then in the order they were declared. It may hold part of an item's quantity, unless the item is in a set. It doesn't search for the fullest possible load.
+- If the year's shipments are used up, a suggestion holds everything. Nothing then travels, so no shipment is counted.
 - A set is the items of one shipment with the same `set` name, compared as kinds are. It ranks by its most important item, and then by its whole value.
 - A shipment that has sailed is still checked, but gets no suggestion.
 - An open shipment waits if it exceeds the yearly value or the number of shipments, and an open shipment ahead of it in its sender's year is over any limit. It's still checked, but gets no suggestion, and `settle_first` names the consignment of the first such shipment. Following any suggestion for it gets 409 `out_of_date`. A shipment that exceeds only quantities doesn't wait.
-- Following a suggestion moves what's held from each box into a box for the same recipient, on no consignment. A box that's held whole keeps its id. The sender books those later.
+- Following a suggestion moves what's held from each box into a box for the same recipient, on no consignment. A box that's held whole keeps its id. The sender books those later. A set that's held from several boxes stays in several, and may be booked a box at a time, with no warning.
 - If what should be held has changed since the sender saw the suggestion, or it has been followed already, following it gets 409 `out_of_date`. A sender who refills a box to just what it had gets the same suggestion, and may follow it again.
 - A box lists 1 to 200 items, of up to 10,000 pieces each, and is worth at most 1,000,000,000 in its own currency. A value is above zero, with up to three decimal places. A rate is at most 1,000 pesos, with up to six.
 - A kind, a set or a consignment has a name of up to 40 characters. A description or a recipient has up to 200.
-- A sender may keep 1,000 boxes that list 10,000 items, counting past years'. Following a suggestion may go over that. They then can't add a box or an item, but can make any other change until they're over twice the quota.
+- A sender may keep 1,000 boxes that list 10,000 items, counting past years', which can't be deleted. Following a suggestion may go over that. They then can't add a box or an item, but can make any other change until they're over twice the quota.
+- A page of the specialist's list of senders ends once their boxes, on any consignment, list 10,000 items.
 - A write that repeats an `idempotency-key` within a day isn't done again. It gets the first reply, or 409 `already_done` if that was over 8 KiB. An account may use 4,000 keys a day, and then gets 429 for a new one.
