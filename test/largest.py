@@ -114,6 +114,30 @@ def follow_and_rebook(cora):
     assert call(token, "GET", path)["value"] == 2 * MAX_ITEMS
 
 
+def wait_at_the_end_of_a_long_year(cora):
+    """Spreads a full quota over a ship for each box. Only the last two are over a limit."""
+    token = call(None, "POST", "/join", {"name": "eva", "password": PASSWORD})["token"]
+    limits = {"yearly_value": 10**9, "shipments_per_year": MAX_BOXES - 2, "quantity_per_kind": 10_000}
+    call(cora, "PUT", "/limits/2029", limits)
+    schedule = {"name": "MV", "arrival": "2029-12-20"}
+    ships = [call(cora, "POST", "/consignments", schedule, 201)["id"] for _ in range(MAX_BOXES)]
+    for number, ship in enumerate(ships):
+        box = largest_box(ship, number, MAX_ITEMS // MAX_BOXES)
+        box["items"] = [dict(item, unit_value=0.001) for item in box["items"]]
+        call(token, "POST", "/boxes", box, 201)
+
+    earlier, last = (f"/consignments/{ship}/shipment" for ship in ships[-2:])
+    assert len(call(token, "GET", "/allowance/2029")["shipments"]) == MAX_BOXES
+    waiting = call(token, "GET", last)
+    assert waiting["suggestion"] is None and waiting["settle_first"] == ships[-2]
+
+    approval = {"suggestion": call(token, "GET", earlier)["suggestion"]["id"]}
+    assert call(token, "POST", f"{last}/hold", approval, 409)["error"] == "out_of_date"
+    call(token, "POST", f"{earlier}/hold", approval)
+    settled = call(token, "GET", last)
+    assert settled["suggestion"] and settled["settle_first"] is None
+
+
 def list_a_crowded_ship(cora):
     """Fills a page of senders, each with a full quota of kinds that are costly to compare."""
     ship = call(cora, "POST", "/consignments", {"name": "MV", "arrival": "2027-12-20"}, 201)["id"]
@@ -150,6 +174,7 @@ try:
         assert shipment["within_limits"] and shipment["value"] == value
 
     follow_and_rebook(cora)
+    wait_at_the_end_of_a_long_year(cora)
     list_a_crowded_ship(cora)
 
     server.terminate()
