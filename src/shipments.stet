@@ -246,19 +246,15 @@ pub fn assess_year(bulletin: Bulletin, boxes: [SavedBox], year: Int) -> List<Ass
 
   limits = bulletin.limits_in(year)
   var assessments = List<Assessment>(), used = Usage {}
-  var first_unsettled: Text? = none
   for shipment in take shipments_in(bulletin, boxes, year) {
     invariant used.shipments == assessments.size
     invariant used.value.units == assessments.sum(earlier => centavos_in(earlier.lines))
-    invariant is_first_unsettled(first_unsettled, assessments)
     invariant names_first_unsettled(assessments)
 
+    first_unsettled = assessments.last()?.first_unsettled_after()
+    prove is_first_unsettled(first_unsettled, assessments)
     assessment = Assessment(bulletin, shipment, used, limits, first_unsettled)
     used = assessment.used_after()
-    if first_unsettled is none and assessment.is_open_and_over() {
-      first_unsettled = assessment.shipment.consignment_id
-    }
-
     assessments.push(assessment)
   }
 
@@ -293,4 +289,9 @@ spec fn is_first_unsettled(consignment_id: Text?, ahead: [Assessment]) -> Bool {
 
 pub fn Assessment.used_after(self) -> Usage {
   Usage { shipments: @used_before.shipments + 1, value: @used_before.value + value_of(@lines) }
+}
+
+fn Assessment.first_unsettled_after(self) -> Text? {
+  if @first_unsettled is none and @is_open_and_over() { return @shipment.consignment_id }
+  @first_unsettled
 }
