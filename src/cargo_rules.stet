@@ -83,12 +83,6 @@ pub proof fn only_quantities_matter(
   require is_within_yearly(lines, allowance), sends_all_it_can(cargo, lines, allowance, at)
   require every kind: Text { roomier.quantity_of(kind) == allowance.quantity_of(kind) }
   claim sends_all_it_can(cargo, lines, roomier, at)
-
-  prove every other: List<Line> {
-    if fits(other, lines, roomier) { fits(other, lines, allowance) }
-  } by {
-    fewer_pieces_lower_totals(other, lines, "")
-  }
 }
 
 proof fn fewer_pieces_lower_totals(cargo: [Line], lines: [Line], kind: Str) {

@@ -247,6 +247,7 @@ pub fn assess_year(bulletin: Bulletin, boxes: [SavedBox], year: Int) -> List<Ass
   limits = bulletin.limits_in(year)
   var assessments = List<Assessment>(), used = Usage {}
   for shipment in take shipments_in(bulletin, boxes, year) {
+    // `used` is the number and value of the shipments so far.
     invariant used.shipments == assessments.size
     invariant used.value.units == assessments.sum(earlier => centavos_in(earlier.lines))
     invariant names_first_unsettled(assessments)
