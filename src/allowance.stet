@@ -149,7 +149,7 @@ pub fn value_of(lines: [Line]) -> Total {
   lines.sum(line => line.value())
 }
 
-fn count_kinds(lines: [Line]) -> Map<Text, Int> {
+pub fn count_kinds(lines: [Line]) -> Map<Text, Int> {
   claim every kind: Text { (result.get(kind) else 0) == pieces_of(lines, kind) }
 
   var counts = Map<Text, Int>()

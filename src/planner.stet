@@ -57,6 +57,25 @@ pub fn choose_cargo(lines: [Line], allowance: Allowance) -> List<Line> {
   load.cargo
 }
 
+// What takes one turn, which is a set or a line that's in none. There are `count` of it, and each
+// is a bundle that can't be divided: the whole set, or one piece. `members` are the positions of
+// the lines that it's made from.
+pub data Lot { members: List<Int>, bundle: List<Line>, count: Pieces }
+
+// Returns the lots that these lines make, in the order that `choose_cargo` keeps them.
+pub fn lots_of(lines: [Line]) -> List<Lot> {
+  sets = List.filled_by(lines.size, at => at).group_by(at => lines[at].set)
+  order_of_preference(lines, sets).map(at => {
+    line = lines[at]
+    if line.set is none {
+      return Lot { members: [at], bundle: [Line { ..line, quantity: 1 }], count: line.quantity }
+    }
+
+    members = sets.get(line.set) else panic("every line is in a group")
+    Lot { members, bundle: members.map(member => lines[member]), count: 1 }
+  })
+}
+
 // Returns the position of each loose line and of each set's first line. What matters most comes
 // first. Among equals the dearest does, so that cheap things fill the room that's left.
 fn order_of_preference(lines: [Line], sets: Map<Text?, List<Int>>) -> List<Int> {
