@@ -21,6 +21,15 @@ pub fn Bulletin.limits_in(self, year: Int) -> Limits {
   @limits.get(since) else panic("a listed key has a row")
 }
 
+// Returns the limits of the latest year that has its own.
+pub fn Bulletin.latest_limits(self) -> Limits? { @limits.get(try @limits.all().keys().max()) }
+
+pub fn Bulletin.has_limits(self, year: Int) -> Bool {
+  claim result == @has_limits_for(year)
+
+  not @limits.all().through(year).keys().is_empty()
+}
+
 pub spec fn Bulletin.has_limits_for(self, year: Int) -> Bool {
   any since: Int { since <= year and @limits.row(since) is not none }
 }

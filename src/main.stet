@@ -15,6 +15,7 @@ import ./accounts
 import ./box_routes
 import ./consignment_routes
 import ./customs_routes
+import ./plan_routes
 import ./privacy
 import ./shipment_routes
 import ./state { database, specialist_role }
@@ -38,6 +39,7 @@ fn add_routes(edit router: http.Router<Text>) {
   consignment_routes.add_routes(edit router)
   box_routes.add_routes(edit router)
   shipment_routes.add_routes(edit router)
+  plan_routes.add_routes(edit router)
   router.health("/healthz", () => true)
 }
 

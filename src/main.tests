@@ -44,6 +44,7 @@ test "each route keeps senders apart" with scenarios {
     :shared("GET /rates"),
     :shared("GET /consignments"),
     :shared("GET /consignments/:id"),
+    :shared_reply("GET /plan"),  // It names consignments. privacy.stet covers the rest of it.
     :shared_input("POST /boxes", "consignment"),
     :shared_input("PATCH /boxes/:id", "consignment"),
   ])
@@ -59,6 +60,7 @@ test "Ben can't tell that Ana has a box on his ship" with scenarios {
   two_worlds.run(with_server, worlds => {
     (cora, ana, ben) = (open_office(), sign_up("ana"), sign_up("ben"))
     ship = add_consignment(cora, "2027-12-20")
+    _ = add_consignment(cora, "2027-12-27")
     _ = add_box(ben, ship, [item("phone", 3, 100), item("cup", 4, 5, set: "tea")])
 
     // If these counted for Ben, they would change his totals, his excesses and what he has to hold.
@@ -68,7 +70,7 @@ test "Ben can't tell that Ana has a box on his ship" with scenarios {
     _ = add_box(ben, ship, [item("soap", 1, 2)])
     _ = ben.get("/boxes?limit=1&from={ben.get("/boxes?limit=1").text_at("next")}")
     expect follow(ben, ship, shipment(ben, ship).text_at("suggestion.id")).status() == 200
-    worlds.also_get(["/allowance/2027", "/boxes?limit=1"])
+    worlds.also_get(["/allowance/2027", "/boxes?limit=1", "/plan"])
   })
 }
 

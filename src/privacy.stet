@@ -6,6 +6,8 @@ import server/http
 import ./access { Viewer }
 import ./box_routes
 import ./boxes { GiftBox }
+import ./plan_routes
+import ./plans { PlanOptions }
 import ./shipment_routes
 import ./state { State }
 import ./suggestions
@@ -75,6 +77,21 @@ pub fn approval_is_private(
   first = outcome(() => suggestions.approved(one.bulletin(), viewer.boxes(one), id, suggestion))
   second =
     outcome(() => suggestions.approved(other.bulletin(), viewer.boxes(other), id, suggestion))
+  proof own_boxes_are_the_same(one, other, viewer)
+  proof_only(identical(first, second))
+}
+
+pub fn plan_is_private(
+  one: State,
+  other: State,
+  viewer: Viewer,
+  options: PlanOptions,
+) -> ProofOnly<Bool> fails nothing {
+  proved require look_alike(one, other, viewer)
+  claim result
+
+  first = outcome(() => plan_routes.current_plan(one, viewer, options))
+  second = outcome(() => plan_routes.current_plan(other, viewer, options))
   proof own_boxes_are_the_same(one, other, viewer)
   proof_only(identical(first, second))
 }

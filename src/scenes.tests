@@ -1,7 +1,7 @@
 // Steps for the tests that run the real server on a simulated network, disk and clock.
 import json
 import server/scenarios { Reply, TestClient, anonymous, as_user }
-import ./boxes { Item, Priority, Quantity }
+import ./boxes { GiftBox, Item, Priority, Quantity }
 import ./limits { Label }
 import ./money { Amount }
 
@@ -59,6 +59,11 @@ pub fn box_json(consignment: Str, items: [Item]) -> Text {
 
 pub fn add_box(sender: TestClient, consignment: Str, items: [Item]) -> Text {
   sender.post("/boxes", box_json(consignment, items)).text_at("id")
+}
+
+pub fn add_loose_box(sender: TestClient, items: [Item]) -> Text {
+  box = GiftBox { recipient: "Lola Nena", currency: "USD", consignment: none, items: copy items }
+  sender.post("/boxes", json.encode(box)).text_at("id")
 }
 
 pub fn shipment(sender: TestClient, consignment: Str) -> Reply {

@@ -111,7 +111,7 @@ pub spec fn line_of(item: Item, rate: Rate) -> Line {
   }
 }
 
-fn line_for(item: Item, rate: Rate) -> Line {
+pub fn line_for(item: Item, rate: Rate) -> Line {
   claim result == line_of(item, rate)
 
   Line {
