@@ -139,7 +139,10 @@ fn check_not_sailed(bulletin: Bulletin, box: GiftBox) {
 // Following a suggestion may split every box and item, so a change that adds nothing gets twice the
 // quota. It needs some limit, since a held box can be booked and split again.
 fn check_quota(boxes: [SavedBox], added_boxes: Int, added_items: Int) {
-  scale = if added_items > 0 { 1 } else { 2 }
+  check_scaled_quota(boxes, added_boxes, added_items, scale: if added_items > 0 { 1 } else { 2 })
+}
+
+pub fn check_scaled_quota(boxes: [SavedBox], added_boxes: Int, added_items: Int, scale: Int) {
   if boxes.size + added_boxes > max_boxes_per_sender * scale {
     fail error.conflict("You have too many boxes.", code: "too_many_boxes")
   }

@@ -4,8 +4,8 @@ import server/request_search
 import server/scenarios { TestClient, anonymous }
 import server/two_worlds
 import ./scenes {
-  add_box, add_consignment, box_json, change_schedule, follow, item, log_in, open_office,
-  server_settings, shipment, sign_up,
+  add_box, add_consignment, add_loose_box, book_plan, box_json, change_schedule, follow, item,
+  log_in, open_office, server_settings, shipment, sign_up,
 }
 
 pub fn with_server(scene: fn()) { scenarios.run(main, settings: server_settings, scene) }
@@ -19,6 +19,10 @@ fn set_up_customer(name: Str) -> Customer {
   items = [item("phone", 3, 100), item("{name} soap", 1, 2)]
   _ = add_box(sender, ship, items)
   _ = follow(sender, ship, shipment(sender, ship).text_at("suggestion.id"))
+
+  // A new shipment could be on the other customer's ship, whose id would then look like a leak.
+  _ = add_loose_box(sender, items)
+  _ = book_plan(sender, sender.get("/plan?new_shipments=0").text_at("id"), `,"new_shipments":0`)
   _ = add_box(sender, ship, items)
   Customer {
     people: [sender],

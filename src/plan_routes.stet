@@ -1,11 +1,17 @@
 // The routes that find sailings for a sender's loose boxes.
-import server/http { Request, SignedIn }
+import format { Flat }
+import json { Json }
+import server/http { Request, Response, SignedIn }
 import server/verbs { Verbs }
 import ./access { Viewer }
+import ./booking
 import ./plans { Plan, PlanOptions, plan_for }
 import ./state { State, database }
 
-pub fn add_routes(edit router: http.Router<Text>) { router.read("GET /plan", show) }
+pub fn add_routes(edit router: http.Router<Text>) {
+  router.read("GET /plan", show)
+  router.write("POST /plan/book", book)
+}
 
 fn show(caller: SignedIn<Text>, request: Request, options: PlanOptions) -> Plan {
   database.read(request, state => current_plan(state, access.viewer_for(caller), options))
@@ -13,4 +19,14 @@ fn show(caller: SignedIn<Text>, request: Request, options: PlanOptions) -> Plan 
 
 pub fn current_plan(state: State, viewer: Viewer, options: PlanOptions) -> Plan {
   plan_for(state.bulletin(), viewer.boxes(state), options)
+}
+
+data Approval is Json { plan: Text, options: Flat<PlanOptions> }
+data BookedBoxes is Json { booked_boxes: List<Text> }
+
+fn book(caller: SignedIn<Text>, request: Request, approval: Approval) -> Response {
+  database.write(request, caller, (state, tx) => {
+    booked_boxes = booking.book_approved(edit state, edit tx, approval.options.value, approval.plan)
+    http.json_of(200, BookedBoxes { booked_boxes })
+  })
 }

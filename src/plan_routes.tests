@@ -1,11 +1,14 @@
 // The yearly value in these tests is 150,000 pesos, which is 3,000 dollars.
 import json
+import tasks
 import server/scenarios { Reply, TestClient }
+import ./box_routes { BoxView, view }
+import ./boxes { GiftBox, Item }
 import ./main { with_server }
 import ./plans { Booking, Stay }
 import ./scenes {
-  add_box, add_consignment, add_loose_box, change_schedule, follow, item, log_in, open_office,
-  shipment, sign_up, usual_limits,
+  add_box, add_consignment, add_loose_box, book_plan, change_schedule, follow, item, log_in,
+  open_office, shipment, sign_up, usual_limits,
 }
 
 with scenarios
@@ -39,6 +42,21 @@ fn outline(plan: Reply) -> Text {
   (book + stay.map(it => "{it.reason.name}: {it.item.quantity} {it.item.kind}")).join("; ")
 }
 
+fn booked_ids(reply: Reply) -> List<Text> { json.decode<List<Text>>(reply.json_at("booked_boxes")) }
+
+fn is_out_of_date(reply: Reply) -> Bool {
+  reply.status() == 409 and reply.text_at("error") == "out_of_date"
+}
+
+// Returns the sender's boxes, oldest first.
+fn boxes_of(sender: TestClient) -> List<BoxView> {
+  json.decode<List<BoxView>>(sender.get("/boxes").json_at("items")).reversed()
+}
+
+fn stored(id: Str, consignment: Text?, items: [Item]) -> BoxView {
+  view(id, GiftBox { recipient: "Lola Nena", currency: "USD", consignment, items: copy items })
+}
+
 const empty_plan = `{"id":null,"book":[],"stay":[],"settle_first":null}`
 
 test "seven phones are spread over two years" {
@@ -57,12 +75,26 @@ test "seven phones are spread over two years" {
         + `","currency":"USD","items":`
         + json.encode([item("phone", 1, 100)])
         + `}]`
+
+    ids = booked_ids(book_plan(ana, plan.text_at("id")))
+    expect ids.size == 4 and ids[0] == box
+    expect boxes_of(ana) == [
+      stored(box, ships.march, [item("phone", 2, 100)]),
+      stored(ids[1], ships.june, [item("phone", 2, 100)]),
+      stored(ids[2], ships.september, [item("phone", 2, 100)]),
+      stored(ids[3], ships.february, [item("phone", 1, 100)]),
+    ]
+
+    expect ana.get("/allowance/2027").json_at("used") == `{"shipments":3,"value":30000.00}`
+    expect ana.get("/allowance/2028").json_at("used") == `{"shipments":1,"value":5000.00}`
+    expect is_out_of_date(book_plan(ana, plan.text_at("id")))
+    expect ana.get("/plan").body == empty_plan
   })
 }
 
 test "a plan joins a shipment, and keeps to its options" {
   with_ships((_, ana, ships) => {
-    _ = add_loose_box(ana, [item("phone", 7, 100)])
+    box = add_loose_box(ana, [item("phone", 7, 100)])
     _ = add_box(ana, ships.december, [item("phone", 1, 100)])
     plan = ana.get("/plan")
     expect outline(plan) == "03-15: 2 phone; 06-15: 2 phone; 12-20: 1 phone; 02-15: 2 phone"
@@ -70,8 +102,15 @@ test "a plan joins a shipment, and keeps to its options" {
     expect outline(ana.get("/plan?new_shipments=0")) == "12-20: 1 phone; no_room: 6 phone"
     expect outline(ana.get("/plan?new_shipments=1"))
       == "03-15: 2 phone; 12-20: 1 phone; no_room: 4 phone"
-    expect outline(ana.get("/plan?not_before=2027-12-20"))
-      == "12-20: 1 phone; 02-15: 2 phone; no_room: 4 phone"
+
+    late = ana.get("/plan?not_before=2027-12-20")
+    expect outline(late) == "12-20: 1 phone; 02-15: 2 phone; no_room: 4 phone"
+    expect is_out_of_date(book_plan(ana, late.text_at("id")))
+
+    ids = booked_ids(book_plan(ana, late.text_at("id"), `,"not_before":"2027-12-20"`))
+    loose = boxes_of(ana).filter(it => it.declared.value.consignment is none)
+    expect loose == [stored(loose[0].id, none, [item("phone", 4, 100)])]
+    expect ids.size == 2 and ids[0] == box and not ids.has(loose[0].id)
   })
 }
 
@@ -79,7 +118,13 @@ test "March's toys leave room for December's TV" {
   with_ships((_, ana, ships) => {
     _ = add_box(ana, ships.december, [item("tv", 1, 2_900)])
     _ = add_loose_box(ana, [item("toy", 3, 40)])
-    expect outline(ana.get("/plan")) == "03-15: 2 toy; 02-15: 1 toy"
+    plan = ana.get("/plan")
+    expect outline(plan) == "03-15: 2 toy; 02-15: 1 toy"
+    expect book_plan(ana, plan.text_at("id")).status() == 200
+
+    december = shipment(ana, ships.december)
+    expect december.json_at("within_limits") == "true"
+    expect december.json_at("used_before.value") == "4000.00"
   })
 }
 
@@ -93,11 +138,19 @@ test "what matters most gets the earliest sailings" {
 test "a set from two boxes goes on one consignment" {
   with_ships((_, ana, ships) => {
     _ = add_box(ana, ships.december, [item("tv", 1, 2_000)])
-    _ = add_loose_box(ana, [item("computer", 1, 900, set: "pc")])
-    _ = add_loose_box(ana, [item("monitor", 1, 400, set: "PC"), item("soap", 1, 1)])
+    first = add_loose_box(ana, [item("computer", 1, 900, set: "pc")])
+    second = add_loose_box(ana, [item("monitor", 1, 400, set: "PC"), item("soap", 1, 1)])
     plan = ana.get("/plan")
     expect outline(plan) == "03-15: 1 soap; 02-15: 1 computer, 1 monitor"
     expect plan.json_at("book.1.value_after") == "65000.00"
+
+    ids = booked_ids(book_plan(ana, plan.text_at("id")))
+    expect ids.size == 3 and ids[0] == second and ids[1] == first
+    expect boxes_of(ana)[1..] == [
+      stored(first, ships.february, [item("computer", 1, 900, set: "pc")]),
+      stored(second, ships.march, [item("soap", 1, 1)]),
+      stored(ids[2], ships.february, [item("monitor", 1, 400, set: "PC")]),
+    ]
   })
 }
 
@@ -162,6 +215,97 @@ test "a bad option is named, and a sender with no boxes has an empty plan" {
       expect refusal.text_at("field") == query.cut('=').0
     }
 
-    expect sign_up("ben").get("/plan").body == empty_plan
+    (id, before) = (ana.get("/plan").text_at("id"), boxes_of(ana))
+    for (field, value) in [("not_before", `"2027-02-30"`), ("new_shipments", "-1")] {
+      refusal = book_plan(ana, id, ",{json.quote(field)}:{value}")
+      expect refusal.status() == 400 and refusal.text_at("field") == field
+    }
+
+    ben = sign_up("ben")
+    expect ben.get("/plan").body == empty_plan
+    expect is_out_of_date(book_plan(ben, id))
+    expect boxes_of(ana) == before and boxes_of(ben) == []
+    expect book_plan(ana, id, `,"not_before":null,"new_shipments":4`).status() == 200
+  })
+}
+
+test "held boxes are planned, and a plan is out of date once its ship sails" {
+  with_ships((cora, ana, ships) => {
+    _ = add_box(ana, ships.december, [item("phone", 3, 100)])
+    _ = add_loose_box(ana, [item("soap", 1, 1)])
+    expect ana.get("/plan").body
+      == empty_plan.replace(`first":null`, `first":` + json.quote(ships.december))
+
+    _ = follow(ana, ships.december, shipment(ana, ships.december).text_at("suggestion.id"))
+    (noted, before) = (ana.get("/plan"), boxes_of(ana))
+    expect outline(noted) == "03-15: 1 soap, 1 phone"
+
+    change_schedule(cora, ships.march, `{"stage":"sailed"}`)
+    expect is_out_of_date(book_plan(ana, noted.text_at("id"))) and boxes_of(ana) == before
+    expect outline(ana.get("/plan")) == "06-15: 1 soap, 1 phone"
+  })
+}
+
+test "a plan is out of date just when it would book differently" {
+  with_ships((cora, ana, ships) => {
+    box = add_loose_box(ana, [item("soap", 1, 1)])
+    id = ana.get("/plan").text_at("id")
+    declared = ana.get("/boxes/{box}").json_at("items")
+    _ = ana.patch("/boxes/{box}", `{"items":` + declared.replace("1.000", "2") + `}`)
+    expect is_out_of_date(book_plan(ana, id))
+
+    _ = ana.patch("/boxes/{box}", `{"items":` + declared + `}`)
+    over = add_box(ana, ships.february, [item("phone", 3, 100)])
+    expect is_out_of_date(book_plan(ana, id))
+
+    _ = ana.delete("/boxes/{over}")
+    _ = cora.put("/rates/USD", `{"pesos":51}`)
+    change_schedule(cora, ships.march, `{"arrival":"2027-03-22"}`)
+    piano = add_loose_box(ana, [item("piano", 1, 9_000)])
+    expect booked_ids(book_plan(ana, id)) == [box]
+    expect boxes_of(ana) == [
+      stored(box, ships.march, [item("soap", 1, 1)]),
+      stored(piano, none, [item("piano", 1, 9_000)]),
+    ]
+  })
+}
+
+// The quantity of the first item in each of the sender's boxes, oldest first.
+fn quantities(sender: TestClient) -> List<Int> {
+  boxes_of(sender).map(it => Int(it.declared.value.items[0].quantity))
+}
+
+test "booking twice while a ship sails books the plan once, or not at all" {
+  with_ships((cora, ana, ships) => {
+    _ = add_loose_box(ana, [item("phone", 9, 100)])
+    id = ana.get("/plan").text_at("id")
+    (first, second, _) = simulate(
+      only: [],
+      () => tasks.all(
+        () => book_plan(ana, id).status(),
+        () => book_plan(ana, id).status(),
+        () => change_schedule(cora, ships.june, `{"stage":"sailed"}`),
+      ),
+    )
+
+    expect (first, second) is (200, 409) | (409, 200) | (409, 409)
+    if first == second {
+      expect quantities(ana) == [9]
+    } else {
+      expect quantities(ana) == [2, 2, 2, 2, 1]
+    }
+  })
+}
+
+test "whatever fails while a plan is booked, it's booked whole or not at all" {
+  with_ships((_, ana, _) => {
+    _ = add_loose_box(ana, [item("phone", 9, 100)])
+    id = ana.get("/plan").text_at("id")
+    reply = simulate(() => book_plan(ana, id))
+    expect quantities(ana) == [2, 2, 2, 2, 1]
+      or (reply.end is not :status(200) and quantities(ana) == [9])
+
+    _ = book_plan(ana, id)
+    expect quantities(ana) == [2, 2, 2, 2, 1]
   })
 }

@@ -17,6 +17,7 @@ import ./suggestions { Hold }
 
 pub type NewShipments = Int where it >= 0
 pub data PlanOptions { not_before: Date? = none, new_shipments: NewShipments? = none }
+pub PlanOptions is Json
 pub PlanOptions is http.Query { null_is_none = false }
 
 // Each of `boxes` has what goes on this consignment from one loose box.
@@ -54,6 +55,11 @@ pub fn plan_for(bulletin: Bulletin, boxes: [SavedBox], options: PlanOptions) -> 
 
   book.retain(booking => not booking.boxes.is_empty())
   Plan { id: id_of(book), book, stay }
+}
+
+// Whether none of one sender's open shipments is over a limit.
+pub fn is_settled(bulletin: Bulletin, boxes: [SavedBox]) -> Bool {
+  first_unsettled(open_years(bulletin, boxes)) is none
 }
 
 // A year that has limits and an open consignment, with all of the sender's shipments in it.

@@ -4,6 +4,7 @@ import error
 import time { Year }
 import server/http
 import ./access { Viewer }
+import ./booking
 import ./box_routes
 import ./boxes { GiftBox }
 import ./plan_routes
@@ -92,6 +93,23 @@ pub fn plan_is_private(
 
   first = outcome(() => plan_routes.current_plan(one, viewer, options))
   second = outcome(() => plan_routes.current_plan(other, viewer, options))
+  proof own_boxes_are_the_same(one, other, viewer)
+  proof_only(identical(first, second))
+}
+
+// This decides whether booking a plan is refused, and what it saves.
+pub fn booking_is_private(
+  one: State,
+  other: State,
+  viewer: Viewer,
+  options: PlanOptions,
+  id: Str,
+) -> ProofOnly<Bool> fails nothing {
+  proved require look_alike(one, other, viewer)
+  claim result
+
+  first = outcome(() => booking.approved_parts(one.bulletin(), viewer.boxes(one), options, id))
+  second = outcome(() => booking.approved_parts(other.bulletin(), viewer.boxes(other), options, id))
   proof own_boxes_are_the_same(one, other, viewer)
   proof_only(identical(first, second))
 }

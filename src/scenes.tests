@@ -70,6 +70,11 @@ pub fn shipment(sender: TestClient, consignment: Str) -> Reply {
   sender.get("/consignments/{consignment}/shipment")
 }
 
+// `options` are more fields for the body, each with a comma before it.
+pub fn book_plan(sender: TestClient, id: Str, options: Str = "") -> Reply {
+  sender.post("/plan/book", `{"plan":` + json.quote(id) + options + `}`)
+}
+
 pub fn follow(sender: TestClient, consignment: Str, suggestion: Str) -> Reply {
   body = json.object().put("suggestion", suggestion).finish()
   sender.post("/consignments/{consignment}/shipment/hold", body)
