@@ -46,7 +46,7 @@
 - A plan's `settle_first` names the first open shipment that's over a limit, by year and then in that year's order, whatever the options are. A shipment in a year with no limits isn't over any.
 - A plan's option that's empty in a query is a bad one. One that's null in a body is left out.
 - Booking a plan saves all of it or nothing. A box's first booked part keeps its id, what stays of it becomes one new loose box, and a box with nothing booked is untouched.
-- Booking gets 409 `out_of_date` if the plan would now book anything differently, or has been booked already, even if its boxes were taken off again. They then get a plan with a new id. A change to a rate, a date, a recipient or what stays doesn't matter, so long as the same items go from the same boxes on the same consignments, in the same order.
+- Booking gets 409 `out_of_date` if the plan would now book anything differently, or its sender has booked it or any other since, even if the boxes were taken off again. Those then get a plan with a new id. A change to a rate, a date, a recipient or what stays doesn't matter, so long as the same items go from the same boxes on the same consignments, in the same order.
 - A box lists 1 to 200 items, of up to 10,000 pieces each, and is worth at most 1,000,000,000 in its own currency. A value is above zero, with up to three decimal places. A rate is at most 1,000 pesos, with up to six.
 - A kind, a set or a consignment has a name of up to 40 characters. A description or a recipient has up to 200.
 - A sender may keep 1,000 boxes that list 10,000 items, counting past years', which can't be deleted. Following a suggestion or booking a plan may go over that. They then can't add a box or an item, but can make any other change until they're over twice the quota. A plan that would leave them over twice the quota is shown, but booking it gets 409 `too_many_boxes` or `too_many_items`.

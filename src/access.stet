@@ -60,6 +60,11 @@ pub fn Viewer.boxes(self, state: State) -> List<SavedBox> {
   })
 }
 
+pub fn Viewer.plans_booked(self, state: State) -> Int {
+  stored = state.plans_booked.get(@sender()) else return 0
+  stored.read(@reader) else panic("a count is stored under its owner")
+}
+
 // What's stored as a sender's box with this id.
 pub spec fn stored_box(state: State, sender: Str, id: Str) -> GiftBox? {
   stored = try state.boxes.row((sender, id))

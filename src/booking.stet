@@ -2,10 +2,9 @@
 import error
 import server/private_rows { Private }
 import server/saved_state { Tx }
-import ./access
+import ./access { Viewer }
 import ./box_routes { check_scaled_quota }
 import ./boxes { GiftBox, SavedBox }
-import ./bulletin { Bulletin }
 import ./plans { Plan, PlanOptions, is_settled, plan_for }
 import ./state { State }
 
@@ -17,7 +16,8 @@ pub fn book_approved(
   plan_id: Str,
 ) -> List<Text> {
   viewer = access.writer_for(tx)
-  parts = approved_parts(state.bulletin(), viewer.boxes(state), options, plan_id)
+  parts = approved_parts(state, viewer, options, plan_id)
+  state.plans_booked.put(tx.user_id, Private(tx.user_id, viewer.plans_booked(state) + 1))
   var ids = save_parts(parts, edit state, edit tx)
   if not is_settled(state.bulletin(), viewer.boxes(state)) {
     panic("a plan left a shipment over a limit")
@@ -33,12 +33,13 @@ pub data BoxPart { source: Text, box: GiftBox }
 // Returns the boxes that the sender's plan makes, if it's the one that they approved. It's worked
 // out again, since a box, a rate, a limit or a consignment may have changed since they saw it.
 pub fn approved_parts(
-  bulletin: Bulletin,
-  boxes: [SavedBox],
+  state: State,
+  viewer: Viewer,
   options: PlanOptions,
   plan_id: Str,
 ) -> List<BoxPart> {
-  plan = plan_for(bulletin, boxes, options)
+  boxes = viewer.boxes(state)
+  plan = plan_for(state.bulletin(), boxes, viewer.plans_booked(state), options)
   if plan.id != plan_id {
     fail error.conflict("That plan is out of date. Ask for a new one.", code: "out_of_date")
   }

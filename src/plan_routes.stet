@@ -18,7 +18,7 @@ fn show(caller: SignedIn<Text>, request: Request, options: PlanOptions) -> Plan 
 }
 
 pub fn current_plan(state: State, viewer: Viewer, options: PlanOptions) -> Plan {
-  plan_for(state.bulletin(), viewer.boxes(state), options)
+  plan_for(state.bulletin(), viewer.boxes(state), viewer.plans_booked(state), options)
 }
 
 data Approval is Json { plan: Text, options: Flat<PlanOptions> }

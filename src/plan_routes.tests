@@ -270,6 +270,21 @@ test "a plan is out of date just when it would book differently" {
   })
 }
 
+test "a plan can't be booked again after its box is taken off, but a new one can" {
+  with_ships((_, ana, _) => {
+    box = add_loose_box(ana, [item("soap", 1, 1)])
+    var booked = List<Text>()
+    for _ in 0..3 {
+      id = ana.get("/plan").text_at("id")
+      expect booked_ids(book_plan(ana, id)) == [box]
+      booked.push(id)
+
+      expect ana.patch("/boxes/{box}", `{"consignment":null}`).status() == 200
+      for earlier in booked { expect is_out_of_date(book_plan(ana, earlier)) }
+    }
+  })
+}
+
 // The quantity of the first item in each of the sender's boxes, oldest first.
 fn quantities(sender: TestClient) -> List<Int> {
   boxes_of(sender).map(it => Int(it.declared.value.items[0].quantity))

@@ -38,7 +38,12 @@ pub data Plan {
 pub Plan is Json { writes_null = true }
 
 // Takes all of one sender's boxes, oldest first.
-pub fn plan_for(bulletin: Bulletin, boxes: [SavedBox], options: PlanOptions) -> Plan {
+pub fn plan_for(
+  bulletin: Bulletin,
+  boxes: [SavedBox],
+  plans_booked: Int,
+  options: PlanOptions,
+) -> Plan {
   years = open_years(bulletin, boxes)
   if first_unsettled(years) is some(consignment) { return Plan { settle_first: consignment } }
 
@@ -54,7 +59,7 @@ pub fn plan_for(bulletin: Bulletin, boxes: [SavedBox], options: PlanOptions) -> 
   }
 
   book.retain(booking => not booking.boxes.is_empty())
-  Plan { id: id_of(book), book, stay }
+  Plan { id: id_of(book, plans_booked), book, stay }
 }
 
 // Whether none of one sender's open shipments is over a limit.
@@ -185,10 +190,11 @@ fn divide(saved: SavedBox, fates: [Fate], edit book: List<Booking>, edit stay: L
 
 // The id is a hash of what goes where, so it names exactly what the sender agrees to book. It
 // leaves out dates, pesos and what stays, which can change while the plan still books the same.
-fn id_of(book: [Booking]) -> Text? {
+fn id_of(book: [Booking], plans_booked: Int) -> Text? {
   if book.is_empty() { return none }
 
   var hash = Sha256.new()
+  hash.add("{plans_booked}")
   for booking in book {
     hash.add(json.quote(booking.consignment))
     for part in booking.boxes { hash.add(json.encode(part)) }

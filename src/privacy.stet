@@ -13,11 +13,13 @@ import ./shipment_routes
 import ./state { State }
 import ./suggestions
 
-// Whether two states differ in nothing but other senders' boxes.
+// Whether two states differ in nothing but other senders' boxes and their counts of plans.
 pub spec fn look_alike(one: State, other: State, viewer: Viewer) -> Bool {
-  identical(one, State { ..other, boxes: one.boxes }) and every id: Text {
-    identical(one.boxes.row((viewer.sender(), id)), other.boxes.row((viewer.sender(), id)))
-  }
+  identical(one, State { ..other, boxes: one.boxes, plans_booked: one.plans_booked })
+    and identical(one.plans_booked.row(viewer.sender()), other.plans_booked.row(viewer.sender()))
+    and every id: Text {
+      identical(one.boxes.row((viewer.sender(), id)), other.boxes.row((viewer.sender(), id)))
+    }
 }
 
 proof fn own_boxes_are_the_same(one: State, other: State, viewer: Viewer) {
@@ -108,8 +110,8 @@ pub fn booking_is_private(
   proved require look_alike(one, other, viewer)
   claim result
 
-  first = outcome(() => booking.approved_parts(one.bulletin(), viewer.boxes(one), options, id))
-  second = outcome(() => booking.approved_parts(other.bulletin(), viewer.boxes(other), options, id))
+  first = outcome(() => booking.approved_parts(one, viewer, options, id))
+  second = outcome(() => booking.approved_parts(other, viewer, options, id))
   proof own_boxes_are_the_same(one, other, viewer)
   proof_only(identical(first, second))
 }

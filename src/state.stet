@@ -27,6 +27,10 @@ pub type State {
   // boxes whenever they're asked for, so they can't be out of date.
   pub boxes: store.Table<(Text, Text), Private<GiftBox>, store.InMemory, BoxIndexes> =
     store.Table(),
+
+  // How many plans each sender has booked. A plan's id covers this, so it can't be booked again
+  // even if its boxes are taken off.
+  pub plans_booked: store.Table<Text, Private<Int>> = store.Table(),
 }
 
 pub State is store.Tables
@@ -59,7 +63,7 @@ pub State is saved_state.Stored {
 
   fn rules(before: State, after: State, edit tx: Tx) {
     // A new table won't compile until it's listed here.
-    State { limits, rates, consignments, boxes } = after
+    State { limits, rates, consignments, boxes, plans_booked } = after
     is_specialist = tx.role >= specialist_role
 
     limits_allowed = limits.all_changes(before.limits, (_, _, _) => is_specialist)
@@ -110,5 +114,12 @@ pub State is saved_state.Stored {
     kept_only_ashore =
       tx.keeps_rule("the boxes of a consignment that has sailed don't change", only_ashore)
     proved require kept_only_ashore
+
+    own_count = plans_booked.all_changes(before.plans_booked, (sender, _, row) => {
+      sender == tx.user_id and row?.owner == sender
+    })
+
+    kept_own_count = tx.keeps_rule("senders count only their own plans", own_count)
+    proved require kept_own_count
   }
 }

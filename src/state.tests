@@ -77,3 +77,9 @@ test "the boxes of a consignment that has sailed don't change" {
   expect not is_allowed("ana", state => state.boxes.put(("ana", stage.name), box_of("ana", :open)))
   expect not is_allowed("ana", state => state.boxes.remove(("ana", stage.name)))
 }
+
+test "senders count only their own plans" {
+  expect is_allowed("ana", state => state.plans_booked.put("ana", Private("ana", 1)))
+  expect not is_allowed("ben", state => state.plans_booked.put("ana", Private("ana", 1)))
+  expect not is_allowed("ben", state => state.plans_booked.put("ben", Private("ana", 1)))
+}
