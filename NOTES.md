@@ -44,6 +44,7 @@
 - Something fits if, counting what's booked and planned so far, that shipment keeps to its quantity limits, and its whole year, later shipments included, keeps to the yearly value and the number of shipments.
 - What stays is `too_large` if one piece, or its whole set, exceeds the yearly value or a quantity limit by itself, under the limits of the latest year that has its own. Otherwise it's `no_room`, as it is when no limits are entered at all.
 - A plan's `settle_first` names the first open shipment that's over a limit, by year and then in that year's order, whatever the options are. A shipment in a year with no limits isn't over any.
+- A plan that needs more than a request's 256 MiB gets 507. A full quota of the longest items, each divided ten ways, still fits. Fewer `new_shipments` make a plan shorter.
 - A plan's option that's empty in a query is a bad one. One that's null in a body is left out.
 - Booking a plan saves all of it or nothing. A box's first booked part keeps its id, what stays of it becomes one new loose box, and a box with nothing booked is untouched.
 - Booking gets 409 `out_of_date` if the plan would now book anything differently, or its sender has booked it or any other since, even if the boxes were taken off again. Those then get a plan with a new id. A change to a rate, a date, a recipient or what stays doesn't matter, so long as the same items go from the same boxes on the same consignments, in the same order.

@@ -10,11 +10,16 @@ import ./state { State, database }
 
 pub fn add_routes(edit router: http.Router<Text>) {
   router.read("GET /plan", show)
-  router.write("POST /plan/book", book)
+
+  // The largest plan takes over half a second, which is too near the usual limit on a change.
+  router.with(http.Options { cpu: 5s }, group => group.write("POST /plan/book", book))
 }
 
-fn show(caller: SignedIn<Text>, request: Request, options: PlanOptions) -> Plan {
-  database.read(request, state => current_plan(state, access.viewer_for(caller), options))
+// The reply is encoded inside the read, where a long one lets other requests have their turns.
+fn show(caller: SignedIn<Text>, request: Request, options: PlanOptions) -> Response {
+  database.read(request, state => {
+    http.json_of(200, current_plan(state, access.viewer_for(caller), options))
+  })
 }
 
 pub fn current_plan(state: State, viewer: Viewer, options: PlanOptions) -> Plan {
