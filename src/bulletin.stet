@@ -27,7 +27,8 @@ pub fn Bulletin.latest_limits(self) -> Limits? { @limits.get(try @limits.all().k
 pub fn Bulletin.has_limits(self, year: Int) -> Bool {
   claim result == @has_limits_for(year)
 
-  not @limits.all().through(year).keys().is_empty()
+  _ = @limits_in(year) catch _ { return false }
+  true
 }
 
 pub spec fn Bulletin.has_limits_for(self, year: Int) -> Bool {

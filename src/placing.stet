@@ -1,79 +1,191 @@
 // Chooses which consignment each loose piece goes on.
-import ./allowance { Allowance, Line, Pieces, count_kinds, value_of }
+part proofs/one_more_placement
+
+import ./allowance { Line, centavos_in, count_kinds, pieces_of, value_of }
 import ./planner { Lot }
-
-// A consignment that a plan may use, with what the sender has booked on it.
-pub data Sailing { year: Int, booked: List<Line> }
-
-// `sailings` are in the order that they're tried. `allowances` has what's left in each of their
-// years after all of its shipments, so that filling an early one can't put a later one over.
-pub data Room { sailings: List<Sailing>, allowances: Map<Int, Allowance>, new_shipments: Int? }
-
-// `count` bundles of a lot go on a sailing. Both are named by their positions.
-pub data Placement { lot: Int, sailing: Int, count: Pieces }
+import ./room { Placement, Room, count_placed, pieces_on }
 
 // Gives each lot its turn, and puts each of its bundles on the first sailing where that fits.
 pub fn place(lots: [Lot], room: Room) -> List<Placement> {
-  var stowage = Stowage.empty(room)
-  for turn, lot in lots { stowage.place(room, turn, lot) }
-  stowage.placements
+  claim room.holds(result, lots)
+  claim every turn, lot in lots { count_placed(result, turn) <= lot.count }
+
+  // What stays wouldn't fit anywhere, even if nothing with a later turn were placed.
+  claim every turn in 0..lots.size {
+    had_its_turn(result.filter(it => it.lot <= turn), lots, room, turn)
+  }
+
+  var stowage = Stowage.empty(lots, room)
+  for turn in 0..lots.size {
+    invariant stowage.lots == lots and identical(stowage.room, room)
+    invariant every it in stowage.placed { it.lot < turn }
+    invariant every earlier in 0..turn {
+      count_placed(stowage.placed, earlier) <= lots[earlier].count
+    }
+
+    invariant every earlier in 0..turn {
+      had_its_turn(stowage.placed.filter(it => it.lot <= earlier), lots, room, earlier)
+    }
+
+    stowage.place(turn)
+    prove stowage.placed.filter(it => it.lot <= turn) == stowage.placed
+  }
+
+  stowage.placed
+}
+
+// Whether all of a lot is placed, or no sailing has room for one more of it.
+pub spec fn had_its_turn(placed: [Placement], lots: [Lot], room: Room, turn: Int) -> Bool {
+  lot = lots.get(turn) else return false
+  count_placed(placed, turn) == lot.count
+    or every at in 0..room.sailings.size { not room.fits(placed, lots, at, lot.bundle, 1) }
 }
 
 // What has been placed so far, with running totals.
 type Stowage {
-  placements: List<Placement> = [],
+  lots: [Lot],
+  room: read Room,
+  placed: List<Placement> = [],
   is_used: List<Bool>,                 // by sailing, counting what's booked
   pieces: List<Map<Text, Int>>,        // by sailing and kind, counting what's booked
   centavos_in: Map<Int, Int> = Map(),  // by year
   started_in: Map<Int, Int> = Map(),   // by year
   started: Int = 0,
 }
+  claim @is_used.size == @room.sailings.size and every at, sailing in @room.sailings {
+    @is_used[at] == (not sailing.booked.is_empty() or @room.starts(@placed, at))
+  }
+  claim @pieces.size == @room.sailings.size and every at, sailing in @room.sailings {
+    every kind: Text {
+      (@pieces[at].get(kind) else 0)
+        == pieces_of(sailing.booked, kind) + pieces_on(@placed, @lots, at, kind)
+    }
+  }
+  claim every year: Int {
+    (@centavos_in.get(year) else 0) == @room.centavos_in_year(@placed, @lots, year)
+  }
+  claim every year: Int {
+    (@started_in.get(year) else 0) == @room.started_in(@placed, year)
+  }
+  claim @started == @room.started(@placed)
+  claim @room.holds(@placed, @lots)
 
-fn Stowage.empty(room: Room) -> Stowage {
+fn Stowage.empty(lots: [Lot], room: Room) -> Stowage {
   Stowage {
+    lots,
+    room,
     is_used: room.sailings.map(sailing => not sailing.booked.is_empty()),
     pieces: room.sailings.map(sailing => count_kinds(sailing.booked)),
   }
 }
 
 // What one bundle takes up.
-data Bulk { centavos: Int, pieces: Map<Text, Int> }
+type Bulk { bundle: [Line], centavos: Int, pieces: Map<Text, Int> }
+  claim @centavos == centavos_in(@bundle)
+  claim every kind: Text { (@pieces.get(kind) else 0) == pieces_of(@bundle, kind) }
 
-fn Stowage.place(edit self, room: Room, turn: Int, lot: Lot) {
-  bulk = Bulk { centavos: value_of(lot.bundle).units, pieces: count_kinds(lot.bundle) }
+fn Stowage.place(edit self, turn: Int) {
+  proved require 0 <= turn < @lots.size and every it in @placed { it.lot < turn }
+  claim @lots == old @lots and identical(@room, old @room)
+  claim only_adds(old @placed, @placed, turn)
+  claim count_placed(@placed, turn) <= @lots[turn].count
+  claim had_its_turn(@placed, @lots, @room, turn)
+
+  lot = @lots[turn]
+  bulk = Bulk {
+    bundle: lot.bundle,
+    centavos: value_of(lot.bundle).units,
+    pieces: count_kinds(lot.bundle),
+  }
+
   var left = lot.count
-  for sailing in 0..room.sailings.size {
+  for sailing in 0..@room.sailings.size {
+    invariant @lots == old @lots and identical(@room, old @room)
+    invariant only_adds(old @placed, @placed, turn)
+    invariant count_placed(@placed, turn) + left == lot.count
+    invariant left == 0
+      or every tried in 0..sailing { not @room.fits(@placed, @lots, tried, lot.bundle, 1) }
+
     if left == 0 { break }
 
-    count = min(left, @room_for(room, sailing, bulk))
+    count = min(left, @room_for(sailing, bulk))
     if count > 0 {
-      @add(room, Placement { lot: turn, sailing, count }, bulk)
+      placement = Placement { lot: turn, sailing, count }
+      proof one_more_takes_room(@placed, placement, @lots, @room, lot.bundle)
+      @add(placement, bulk)
       left -= count
     }
   }
 }
 
+// Whether `after` has all that `before` has, and otherwise only placements of the lot at `turn`.
+spec fn only_adds(before: [Placement], after: [Placement], turn: Int) -> Bool {
+  (every it in after { it.lot <= turn }) and every earlier in 0..turn {
+    after.filter(it => it.lot <= earlier) == before.filter(it => it.lot <= earlier)
+      and count_placed(after, earlier) == count_placed(before, earlier)
+  }
+}
+
 // Returns how many more bundles would fit on a sailing.
-fn Stowage.room_for(self, room: Room, sailing: Int, bulk: Bulk) -> Int {
-  year = room.sailings[sailing].year
-  allowance = room.allowances[year]
-  if not @is_used[sailing] {
-    if (@started_in.get(year) else 0) >= allowance.shipments { return 0 }
-    if room.new_shipments is some(most) and @started >= most { return 0 }
+fn Stowage.room_for(self, sailing: Int, bulk: Bulk) -> Int {
+  claim every count: Int {
+    if count >= 1 {
+      @room.fits(@placed, @lots, sailing, bulk.bundle, count) == (count <= result)
+    }
   }
 
-  var count = (allowance.value.units - (@centavos_in.get(year) else 0)) / bulk.centavos
+  year = @room.sailings[sailing].year
+  allowance = @room.allowances[year]
+  if not @is_used[sailing] {
+    if (@started_in.get(year) else 0) >= allowance.shipments { return 0 }
+    if @room.new_shipments is some(most) and @started >= most { return 0 }
+  }
+
+  centavos_left = allowance.value.units - (@centavos_in.get(year) else 0)
+  var count = times_into(bulk.centavos, centavos_left)
   for kind, pieces in bulk.pieces {
+    // `count` is what the value and the kinds so far allow.
+    invariant every more: Int {
+      if more >= 1 {
+        (more <= count)
+          == (bulk.centavos * more <= centavos_left and every done: Text {
+            _rest.has(done)
+              or pieces_of(bulk.bundle, done) == 0
+              or (@pieces[sailing].get(done) else 0) + pieces_of(bulk.bundle, done) * more
+                <= allowance.quantity_of(done)
+          })
+      }
+    }
+
     if count <= 0 { return 0 }
-    count = min(count, (allowance.quantity_of(kind) - (@pieces[sailing].get(kind) else 0)) / pieces)
+    count = min(
+      count,
+      times_into(pieces, allowance.quantity_of(kind) - (@pieces[sailing].get(kind) else 0)),
+    )
   }
 
   count
 }
 
-fn Stowage.add(edit self, room: Room, placement: Placement, bulk: Bulk) {
+fn times_into(size: Int, space: Int) -> Int {
+  require size > 0
+  claim every count: Int {
+    if count >= 1 { (size * count <= space) == (count <= result) }
+  }
+
+  space / size
+}
+
+fn Stowage.add(edit self, placement: Placement, bulk: Bulk) {
+  proved require @lots.get(placement.lot) is some(lot) and lot.bundle == bulk.bundle
+  proved require @room.fits(@placed, @lots, placement.sailing, bulk.bundle, placement.count)
+  claim @lots == old @lots and identical(@room, old @room)
+  claim @placed == old @placed + [placement]
+
+  proof one_more_adds_up(@placed, placement, @lots, @room, bulk.bundle)
+  proof what_fits_is_held(@placed, placement, @lots, @room, bulk.bundle)
   Placement { sailing, count, .. } = placement
-  year = room.sailings[sailing].year
+  year = @room.sailings[sailing].year
   if not @is_used[sailing] {
     @is_used[sailing] = true
     @started_in.increment(year)
@@ -81,6 +193,14 @@ fn Stowage.add(edit self, room: Room, placement: Placement, bulk: Bulk) {
   }
 
   @centavos_in.get_or_insert(year, 0) += bulk.centavos * count
-  for kind, pieces in bulk.pieces { @pieces[sailing].get_or_insert(kind, 0) += pieces * count }
-  @placements.push(placement)
+  add_pieces(edit @pieces[sailing], bulk.pieces, count)
+  @placed.push(placement)
+}
+
+fn add_pieces(edit totals: Map<Text, Int>, pieces: Map<Text, Int>, times: Int) {
+  claim every kind: Text {
+    (totals.get(kind) else 0) == ((old totals).get(kind) else 0) + (pieces.get(kind) else 0) * times
+  }
+
+  for kind, count in pieces { totals.get_or_insert(kind, 0) += count * times }
 }

@@ -10,8 +10,9 @@ import ./boxes { Item, SavedBox }
 import ./bulletin { Bulletin }
 import ./limits { Limits }
 import ./money { Pesos }
-import ./placing { Room, Sailing, place }
+import ./placing { place }
 import ./planner { lots_of }
+import ./room { Room, Sailing }
 import ./shipments { Assessment, assess_year, line_for }
 import ./suggestions { Hold }
 
