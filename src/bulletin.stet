@@ -1,5 +1,6 @@
 // What the specialist has entered, which every sender may read.
 import error
+import time { Date }
 import server/store
 import ./consignments { Consignment }
 import ./limits { Limits }
@@ -24,13 +25,6 @@ pub fn Bulletin.limits_in(self, year: Int) -> Limits {
 // Returns the limits of the latest year that has its own.
 pub fn Bulletin.latest_limits(self) -> Limits? { @limits.get(try @limits.all().keys().max()) }
 
-pub fn Bulletin.has_limits(self, year: Int) -> Bool {
-  claim result == @has_limits_for(year)
-
-  _ = @limits_in(year) catch _ { return false }
-  true
-}
-
 pub spec fn Bulletin.has_limits_for(self, year: Int) -> Bool {
   any since: Int { since <= year and @limits.row(since) is not none }
 }
@@ -42,6 +36,29 @@ pub spec fn Bulletin.are_in_force(self, limits: Limits, year: Int) -> Bool {
       if since < later <= year { @limits.row(later) is none }
     }
   }
+}
+
+// Returns the arrival and the id of each open consignment, by arrival and then oldest first.
+pub fn Bulletin.open_arrivals(self) -> List<(Date, Text)> {
+  claim every it in result {
+    @is_open(it.1) and @consignments.row(it.1)?.schedule.arrival == it.0
+  }
+
+  claim every id: Text {
+    if @is_open(id) { result.any(it => it.1 == id) }
+  }
+
+  @consignments.all()
+    .keys()
+    .filter_map(id => {
+      consignment = @consignments.get(id) else panic("a listed key has a row")
+      if consignment.is_open() { (consignment.schedule.arrival, id) } else { none }
+    })
+    .sorted()
+}
+
+pub spec fn Bulletin.is_open(self, consignment_id: Str) -> Bool {
+  @consignments.row(consignment_id) is some(consignment) and consignment.schedule.stage is :open
 }
 
 pub fn Bulletin.current_rate(self, currency: Str) -> Rate? {

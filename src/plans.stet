@@ -45,6 +45,13 @@ pub fn plan_for(
   plans_booked: Int,
   options: PlanOptions,
 ) -> Plan {
+  claim every booking in result.book { bulletin.is_open(booking.consignment) }
+  claim every booking in result.book {
+    every hold in booking.boxes {
+      boxes.any(saved => saved.id == hold.box and saved.box.consignment is none)
+    }
+  }
+
   years = open_years(bulletin, boxes)
   if first_unsettled(years) is some(consignment) { return Plan { settle_first: consignment } }
 
@@ -54,6 +61,11 @@ pub fn plan_for(
 
   var book = bookings, stay = List<Stay>(), start = 0
   for saved in loose {
+    invariant every booking in book { bulletin.is_open(booking.consignment) }
+    invariant every booking in book {
+      every hold in booking.boxes { loose.any(it => it.id == hold.box) }
+    }
+
     end = start + saved.box.items.size
     divide(saved, fates[start..end], edit book, edit stay)
     start = end
@@ -65,7 +77,17 @@ pub fn plan_for(
 
 // Whether none of one sender's open shipments is over a limit.
 pub fn is_settled(bulletin: Bulletin, boxes: [SavedBox]) -> Bool {
+  claim if result { none_is_open_and_over(bulletin, boxes) }
+
   first_unsettled(open_years(bulletin, boxes)) is none
+}
+
+pub spec fn none_is_open_and_over(bulletin: Bulletin, boxes: [SavedBox]) -> Bool {
+  every year: Int {
+    if assess_year(bulletin, boxes, year) returns shipments {
+      every it in shipments { not it.is_unsettled() }
+    }
+  }
 }
 
 // A year that has limits and an open consignment, with all of the sender's shipments in it.
@@ -73,22 +95,43 @@ data OpenYear { year: Int, limits: Limits, shipments: List<Assessment> }
 
 // Returns them earliest first.
 fn open_years(bulletin: Bulletin, boxes: [SavedBox]) -> List<OpenYear> {
-  var years = Set<Int>()
-  for row in bulletin.consignments.all() {
-    if row.value().is_open() { _ = years.add(row.value().year()) }
+  claim every it in result {
+    identical(it.shipments, assess_year(bulletin, boxes, it.year))
   }
 
-  years.keys().sorted().filter(year => bulletin.has_limits(year)).map(year => {
-    OpenYear {
-      year,
-      limits: bulletin.limits_in(year),
-      shipments: assess_year(bulletin, boxes, year),
+  claim every id: Text {
+    if bulletin.consignments.row(id) is some(it)
+        and it.is_open()
+        and bulletin.has_limits_for(it.year()) {
+      any found in result { found.year == it.year() }
     }
-  })
+  }
+
+  var years = bulletin.open_arrivals().map(it => Int(it.0.year))
+  years.dedup()
+  var open = List<OpenYear>()
+  for at, year in years {
+    invariant every done in years[..at] {
+      if bulletin.has_limits_for(done) {
+        any found in open { found.year == done }
+      }
+    }
+
+    // These fail only for a year with no limits.
+    limits = bulletin.limits_in(year) catch _ { continue }
+    shipments = assess_year(bulletin, boxes, year) catch _ { continue }
+    open.push(OpenYear { year, limits, shipments })
+  }
+
+  open
 }
 
 // Returns the consignment of the first shipment that's open and over a limit.
 fn first_unsettled(years: [OpenYear]) -> Text? {
+  claim (result is none) == every open in years {
+    every it in open.shipments { not it.is_unsettled() }
+  }
+
   for open in years {
     for assessment in open.shipments {
       if assessment.is_open_and_over() { return assessment.shipment.consignment_id }
@@ -100,6 +143,10 @@ fn first_unsettled(years: [OpenYear]) -> Text? {
 
 // Returns the room that a plan may use, and a booking with no boxes for each of its sailings.
 fn room_in(bulletin: Bulletin, years: [OpenYear], options: PlanOptions) -> (Room, List<Booking>) {
+  claim every booking in result.1 {
+    bulletin.is_open(booking.consignment) and booking.boxes.is_empty()
+  }
+
   var allowances = Map<Int, Allowance>(), booked_on = Map<Text, List<Line>>()
   for open in years {
     used = open.shipments.last()?.used_after() else Usage {}
@@ -107,15 +154,11 @@ fn room_in(bulletin: Bulletin, years: [OpenYear], options: PlanOptions) -> (Room
     for it in open.shipments { booked_on[it.shipment.consignment_id] = it.lines }
   }
 
-  var usable = List<(Date, Text)>()
-  for row in bulletin.consignments.all() {
-    arrival = row.value().schedule.arrival
-    if options.not_before is some(earliest) and arrival < earliest { continue }
-    if row.value().is_open() and allowances.has(arrival.year) { usable.push((arrival, row.key())) }
-  }
-
   var sailings = List<Sailing>(), bookings = List<Booking>()
-  for (arrival, consignment) in usable.sorted() {
+  for (arrival, consignment) in bulletin.open_arrivals() {
+    if options.not_before is some(earliest) and arrival < earliest { continue }
+    if not allowances.has(arrival.year) { continue }
+
     booked: List<Line> = booked_on.get(consignment) else []
     bookings.push(Booking { consignment, arrival, value_after: value_of(booked), boxes: [] })
     sailings.push(Sailing { year: arrival.year, booked })
@@ -166,6 +209,11 @@ fn fates_of(lines: [Line], room: Room, latest: Limits?) -> List<Fate> {
 
 // Adds what goes from one box to the bookings, and the rest of it to `stay`.
 fn divide(saved: SavedBox, fates: [Fate], edit book: List<Booking>, edit stay: List<Stay>) {
+  claim book.size == (old book).size and every at, booking in book {
+    booking.consignment == (old book)[at].consignment
+      and every hold in booking.boxes { hold.box == saved.id or (old book)[at].boxes.has(hold) }
+  }
+
   var parts = Map<Int, List<Item>>()
   for at, item in saved.box.items {
     var left: Pieces = item.quantity

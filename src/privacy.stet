@@ -93,8 +93,8 @@ pub fn plan_is_private(
   proved require look_alike(one, other, viewer)
   claim result
 
-  first = outcome(() => plan_routes.current_plan(one, viewer, options))
-  second = outcome(() => plan_routes.current_plan(other, viewer, options))
+  first = plan_routes.current_plan(one, viewer, options)
+  second = plan_routes.current_plan(other, viewer, options)
   proof own_boxes_are_the_same(one, other, viewer)
   proof_only(identical(first, second))
 }
