@@ -1,5 +1,7 @@
 // Works out where a sender's loose boxes can go. placing.stet chooses, and this module tells it
 // what room there is and turns its choice into boxes.
+part dividing, plan_rules
+
 import codec
 import json { Json }
 import sha256 { Sha256 }
@@ -9,9 +11,10 @@ import ./allowance { Allowance, Line, Pieces, Usage, value_of }
 import ./boxes { Item, SavedBox }
 import ./bulletin { Bulletin }
 import ./limits { Limits }
-import ./money { Pesos }
+import ./money { Currency, Pesos }
 import ./placing { place }
 import ./planner { lots_of }
+import ./repacking { pieces_like }
 import ./room { Room, Sailing }
 import ./shipments { Assessment, assess_year, line_for }
 import ./suggestions { Hold }
@@ -47,31 +50,26 @@ pub fn plan_for(
 ) -> Plan {
   claim every booking in result.book { bulletin.is_open(booking.consignment) }
   claim every booking in result.book {
-    every hold in booking.boxes {
-      boxes.any(saved => saved.id == hold.box and saved.box.consignment is none)
+    every hold in booking.boxes { is_loose_in(boxes, hold.box, hold.currency) }
+  }
+
+  // What goes and what stays of each loose box add up to just what was declared.
+  claim if result.settle_first is none {
+    every id: Text {
+      every sample: Item {
+        pieces_planned(result.book, result.stay, id, sample) == pieces_loose(boxes, id, sample)
+      }
     }
   }
 
   years = open_years(bulletin, boxes)
   if first_unsettled(years) is some(consignment) { return Plan { settle_first: consignment } }
 
-  loose = boxes.filter(saved => saved.box.consignment is none)
+  items = loose_items(boxes)
   (room, bookings) = room_in(bulletin, years, options)
-  fates = fates_of(loose_lines(bulletin, loose), room, bulletin.latest_limits())
+  fates = fates_of(items.map(it => it.line(bulletin)), room, bulletin.latest_limits())
 
-  var book = bookings, stay = List<Stay>(), start = 0
-  for saved in loose {
-    invariant every booking in book { bulletin.is_open(booking.consignment) }
-    invariant every booking in book {
-      every hold in booking.boxes { loose.any(it => it.id == hold.box) }
-    }
-
-    end = start + saved.box.items.size
-    divide(saved, fates[start..end], edit book, edit stay)
-    start = end
-  }
-
-  book.retain(booking => not booking.boxes.is_empty())
+  (book, stay) = divide(items, fates, bookings)
   Plan { id: id_of(book, plans_booked), book, stay }
 }
 
@@ -165,76 +163,6 @@ fn room_in(bulletin: Bulletin, years: [OpenYear], options: PlanOptions) -> (Room
   }
 
   (Room { sailings, allowances, new_shipments: options.new_shipments }, bookings)
-}
-
-// Returns a line for each item, box after box. An open consignment has no rates of its own, so an
-// item is worth the same on any of them.
-fn loose_lines(bulletin: Bulletin, loose: [SavedBox]) -> List<Line> {
-  loose.flat_map(saved => {
-    rate = bulletin.current_rate(saved.box.currency) else panic("a currency never loses its rate")
-    saved.box.items.map(item => line_for(item, rate))
-  })
-}
-
-// What goes of one line on one sailing.
-data Share { sailing: Int, quantity: Pieces, value: Pesos }
-
-// Where one line goes, and the reason to give for any of it that stays.
-data Fate { shares: List<Share> = [], reason: Reason = :no_room }
-
-fn fates_of(lines: [Line], room: Room, latest: Limits?) -> List<Fate> {
-  lots = lots_of(lines)
-  var fates = List.filled(lines.size, Fate {})
-  for placement in place(lots, room) {
-    lot = lots[placement.lot]
-    for at, member in lot.members {
-      line = lot.bundle[at]
-      fates[member].shares.push(Share {
-        sailing: placement.sailing,
-        quantity: line.quantity * placement.count,
-        value: line.value() * placement.count,
-      })
-    }
-  }
-
-  whole_year = Allowance.after(Usage {}, latest else return fates)
-  for lot in lots {
-    if whole_year.excesses(lot.bundle).any(excess => excess is not :shipments) {
-      for member in lot.members { fates[member].reason = :too_large }
-    }
-  }
-
-  fates
-}
-
-// Adds what goes from one box to the bookings, and the rest of it to `stay`.
-fn divide(saved: SavedBox, fates: [Fate], edit book: List<Booking>, edit stay: List<Stay>) {
-  claim book.size == (old book).size and every at, booking in book {
-    booking.consignment == (old book)[at].consignment
-      and every hold in booking.boxes { hold.box == saved.id or (old book)[at].boxes.has(hold) }
-  }
-
-  var parts = Map<Int, List<Item>>()
-  for at, item in saved.box.items {
-    var left: Pieces = item.quantity
-    for share in fates[at].shares {
-      parts.get_or_insert(share.sailing, []).push(Item { ..item, quantity: share.quantity })
-      book[share.sailing].value_after += share.value
-      left -= share.quantity
-    }
-
-    if left > 0 {
-      stay.push(Stay {
-        box: saved.id,
-        item: Item { ..item, quantity: left },
-        reason: fates[at].reason,
-      })
-    }
-  }
-
-  for sailing, items in take parts {
-    book[sailing].boxes.push(Hold { box: saved.id, currency: saved.box.currency, items })
-  }
 }
 
 // The id is a hash of what goes where, so it names exactly what the sender agrees to book. It

@@ -84,7 +84,7 @@ spec fn Split.has_sets_of(self, cargo: [Line], lines: [Line]) -> Bool {
 }
 
 // Counts the pieces that are declared just as `sample` is, with its value, description and set.
-spec fn pieces_like(items: [Item], sample: Item) -> Int {
+pub spec fn pieces_like(items: [Item], sample: Item) -> Int {
   items.sum(item => if item == (Item { ..sample, quantity: item.quantity }) {
     item.quantity
   } else {

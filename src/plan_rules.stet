@@ -1,0 +1,41 @@
+// The terms in which the claims about a plan are written.
+part of plans
+
+pub spec fn is_loose_in(boxes: [SavedBox], id: Str, currency: Str) -> Bool {
+  boxes.any(
+    saved => saved.id == id and saved.box.currency == currency and saved.box.consignment is none
+  )
+}
+
+// These count the pieces from the box with this id that are declared just as `sample` is.
+pub spec fn pieces_loose(boxes: [SavedBox], id: Str, sample: Item) -> Int {
+  boxes.sum(saved => if saved.id == id and saved.box.consignment is none {
+    pieces_like(saved.box.items, sample)
+  } else {
+    0
+  })
+}
+
+pub spec fn pieces_planned(book: [Booking], stay: [Stay], id: Str, sample: Item) -> Int {
+  pieces_booked(book, id, sample) + pieces_staying(stay, id, sample)
+}
+
+pub spec fn pieces_booked(book: [Booking], id: Str, sample: Item) -> Int {
+  book.sum(booking => booking.pieces_from(id, sample))
+}
+
+pub spec fn Booking.pieces_from(self, id: Str, sample: Item) -> Int {
+  @boxes.sum(hold => if hold.box == id { pieces_like(hold.items, sample) } else { 0 })
+}
+
+pub spec fn pieces_staying(stay: [Stay], id: Str, sample: Item) -> Int {
+  stay.sum(it => if it.box == id { pieces_if_like(it.item, sample) } else { 0 })
+}
+
+pub spec fn pieces_if_like(item: Item, sample: Item) -> Int {
+  if is_like(item, sample) { item.quantity } else { 0 }
+}
+
+spec fn is_like(item: Item, sample: Item) -> Bool {
+  item == Item { ..sample, quantity: item.quantity }
+}
