@@ -4,9 +4,13 @@ import server/private_rows { Private }
 import server/saved_state { Tx }
 import ./access { Viewer, stored_box }
 import ./box_routes { check_scaled_quota }
-import ./boxes { GiftBox, SavedBox }
+import ./boxes { GiftBox, Item, SavedBox }
 import ./bulletin { Bulletin }
-import ./plans { Plan, PlanOptions, is_settled, none_is_open_and_over, plan_for }
+import ./plans {
+  Booking, Plan, PlanOptions, Stay, is_settled, none_is_open_and_over, pieces_booked, pieces_loose,
+  pieces_planned, pieces_staying, plan_for,
+}
+import ./repacking { pieces_like }
 import ./state { State }
 import ./suggestions { changes_only }
 
@@ -67,6 +71,21 @@ pub fn approved_parts(
     }
   }
 
+  // A box's parts are for its recipient, in its currency, and add up to just what it declared.
+  claim if succeeds {
+    every it in result {
+      stored_box(state, viewer.sender(), it.source) is some(source) and it.is_addressed_like(source)
+    }
+  }
+
+  claim if succeeds {
+    every it in result {
+      every sample: Item {
+        pieces_in(result, it.source, sample) == pieces_loose(viewer.boxes(state), it.source, sample)
+      }
+    }
+  }
+
   boxes = viewer.boxes(state)
   plan = plan_for(state.bulletin(), boxes, viewer.plans_booked(state), options)
   if plan.id != plan_id {
@@ -86,33 +105,104 @@ pub fn approved_parts(
 
 // Returns what's booked, in the plan's order, and then what stays of those same boxes.
 fn parts_of(take plan: Plan, boxes: [SavedBox]) -> List<BoxPart> {
+  claim every it in result { it.comes_from((old plan).book, boxes) }
   claim every it in result {
-    any booking in (old plan).book { booking.boxes.any(hold => hold.box == it.source) }
-  }
-
-  claim every it in result {
-    it.box.consignment is none
-      or (old plan).book.any(booking => booking.consignment == it.box.consignment)
+    every sample: Item {
+      pieces_in(result, it.source, sample)
+        == pieces_planned((old plan).book, (old plan).stay, it.source, sample)
+    }
   }
 
   declared = Map.of(boxes, saved => (saved.id, saved.box))
   var parts = List<BoxPart>()
-  for booking in take plan.book {
-    for hold in take booking.boxes {
-      box = GiftBox { ..declared[hold.box], consignment: booking.consignment, items: hold.items }
-      parts.push(BoxPart { source: hold.box, box })
+  for at, booking in take plan.book {
+    invariant every it in parts { it.comes_from((old plan).book, boxes) }
+    invariant every id: Text {
+      every sample: Item {
+        pieces_in(parts, id, sample) == pieces_booked((old plan).book[..at], id, sample)
+      }
     }
+
+    parts += booked_parts(booking, declared)
   }
 
   booked = Set.of(parts.map(it => it.source))
-  for source, staying in plan.stay.group_by(it => it.box) {
+  rests = items_by_box(plan.stay)
+  for source, items in rests {
+    invariant every it in parts {
+      booked.has(it.source) and it.comes_from((old plan).book, boxes)
+    }
+
+    invariant every id: Text {
+      every sample: Item {
+        pieces_in(parts, id, sample)
+          == pieces_booked((old plan).book, id, sample)
+            + if booked.has(id) and not _rest.has(id) {
+              pieces_staying((old plan).stay, id, sample)
+            } else {
+              0
+            }
+      }
+    }
+
     if booked.has(source) {
-      box = GiftBox { ..declared[source], consignment: none, items: staying.map(it => it.item) }
-      parts.push(BoxPart { source, box })
+      parts.push(BoxPart { source, box: GiftBox { ..declared[source], consignment: none, items } })
     }
   }
 
   parts
+}
+
+fn booked_parts(take booking: Booking, declared: Map<Text, GiftBox>) -> List<BoxPart> {
+  claim every it in result {
+    it.box.consignment == (old booking).consignment
+      and (old booking).boxes.any(hold => hold.box == it.source)
+      and declared.get(it.source) is some(box)
+      and it.is_addressed_like(box)
+  }
+
+  claim every id: Text {
+    every sample: Item {
+      pieces_in(result, id, sample) == (old booking).pieces_from(id, sample)
+    }
+  }
+
+  var parts = List<BoxPart>()
+  for hold in take booking.boxes {
+    box = GiftBox { ..declared[hold.box], consignment: booking.consignment, items: hold.items }
+    parts.push(BoxPart { source: hold.box, box })
+  }
+
+  parts
+}
+
+fn items_by_box(stay: [Stay]) -> Map<Text, List<Item>> {
+  claim every id: Text {
+    every sample: Item {
+      pieces_staying(stay, id, sample)
+        == if result.get(id) is some(items) { pieces_like(items, sample) } else { 0 }
+    }
+  }
+
+  var items = Map<Text, List<Item>>()
+  for it in stay { items.get_or_insert(it.box, []).push(it.item) }
+  items
+}
+
+// Counts the pieces from the box with this id that are declared just as `sample` is.
+spec fn pieces_in(parts: [BoxPart], id: Str, sample: Item) -> Int {
+  parts.sum(it => if it.source == id { pieces_like(it.box.items, sample) } else { 0 })
+}
+
+// Whether something of its box is booked, and it's loose or on one of the plan's consignments.
+spec fn BoxPart.comes_from(self, book: [Booking], boxes: [SavedBox]) -> Bool {
+  (any booking in book { booking.boxes.any(hold => hold.box == @source) })
+    and (@box.consignment is none or book.any(booking => booking.consignment == @box.consignment))
+    and boxes.any(saved => saved.id == @source and @is_addressed_like(saved.box))
+}
+
+spec fn BoxPart.is_addressed_like(self, box: GiftBox) -> Bool {
+  @box.recipient == box.recipient and @box.currency == box.currency
 }
 
 // The first part of each box takes that box's place. Returns the id of each part.
