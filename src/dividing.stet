@@ -39,6 +39,8 @@ spec fn pieces_listed(items: [LooseItem], id: Str, sample: Item) -> Int {
 
 // An open consignment has no rates of its own, so an item is worth the same on any of them.
 fn LooseItem.line(self, bulletin: Bulletin) -> Line {
+  claim result.set == @item.set_key() and result.quantity == @item.quantity
+
   line_for(@item, bulletin.current_rate(@currency) else panic("a currency never loses its rate"))
 }
 
@@ -49,35 +51,113 @@ data Share { sailing: Int, quantity: Pieces, value: Pesos }
 data Fate { shares: List<Share> = [], reason: Reason = :no_room }
 
 fn fates_of(lines: [Line], room: Room, latest: Limits?) -> List<Fate> {
-  lots = lots_of(lines)
-  var fates = List.filled(lines.size, Fate {})
-  for placement in place(lots, room) {
-    lot = lots[placement.lot]
-    for at, member in lot.members {
-      line = lot.bundle[at]
-      fates[member].shares.push(Share {
-        sailing: placement.sailing,
-        quantity: line.quantity * placement.count,
-        value: line.value() * placement.count,
-      })
-    }
-  }
+  claim keeps_sets_together(result, lines)
 
-  whole_year = Allowance.after(Usage {}, latest else return fates)
-  for lot in lots {
-    if whole_year.excesses(lot.bundle).any(excess => excess is not :shipments) {
-      for member in lot.members { fates[member].reason = :too_large }
-    }
+  lots = lots_of(lines)
+  placed = place(lots, room)
+  by_lot = placed.group_by(it => it.lot)
+  whole_year = latest.map(limits => Allowance.after(Usage {}, limits))
+  var fates = List.filled(lines.size, Fate {})
+  for turn, lot in lots {
+    invariant keeps_sets_together(fates, lines)
+
+    placements: List<Placement> = by_lot.get(turn) else []
+    prove placements == placed.filter(it => it.lot == turn)
+    proof one_bundle_goes_once(placed, turn)
+    record(lot, placements, reason_for(lot, whole_year), proof_only(lines), edit fates)
   }
 
   fates
+}
+
+// A year with no shipments at all has no room, but doesn't make anything too large.
+fn reason_for(lot: Lot, whole_year: Allowance?) -> Reason {
+  allowance = whole_year else return :no_room
+  if allowance.excesses(lot.bundle).all(it => it is :shipments) { :no_room } else { :too_large }
+}
+
+// Gives each of a lot's lines its share of that lot's placements.
+fn record(
+  lot: Lot,
+  placements: [Placement],
+  reason: Reason,
+  lines: ProofOnly<[Line]>,
+  edit fates: List<Fate>,
+) {
+  proved require lot.is_made_of(lines) and keeps_sets_together(fates, lines)
+  proved require if lot.count <= 1 { is_at_most_one(placements) }
+  claim keeps_sets_together(fates, lines)
+
+  for at, member in lot.members {
+    invariant fates.size == lines.size and every i in 0..lines.size {
+      if lot.members[..at].has(i) {
+        lines[i].set is none
+          or (fates[i].is_whole(lines[i].quantity)
+            and fates[i].sailing() == placements.first()?.sailing)
+      } else {
+        fates[i] == (old fates)[i]
+      }
+    }
+
+    line = lot.bundle[at]
+    shares = placements.map(it => {
+      Share {
+        sailing: it.sailing,
+        quantity: line.quantity * it.count,
+        value: line.value() * it.count,
+      }
+    })
+
+    fates[member] = Fate { shares, reason }
+  }
+}
+
+spec fn is_at_most_one(placements: [Placement]) -> Bool {
+  placements.size <= 1 and every it in placements { it.count == 1 }
+}
+
+proof fn one_bundle_goes_once(placed: [Placement], turn: Int) {
+  claim if count_placed(placed, turn) <= 1 { is_at_most_one(placed.filter(it => it.lot == turn)) }
+
+  prove count_placed(placed, turn) == placed.filter(it => it.lot == turn).sum(it => it.count)
+}
+
+// Each line of a set goes whole or stays whole, and all of that set's lines do the same.
+spec fn keeps_sets_together(fates: [Fate], lines: [Line]) -> Bool {
+  fates.size == lines.size and every i, line in lines {
+    line.set is none
+      or (fates[i].is_whole(line.quantity) and every j, other in lines {
+        other.set != line.set or fates[j].sailing() == fates[i].sailing()
+      })
+  }
+}
+
+spec fn Fate.is_whole(self, quantity: Int) -> Bool {
+  @shares.size <= 1 and every share in @shares { share.quantity == quantity }
+}
+
+spec fn Fate.sailing(self) -> Int? { @shares.first()?.sailing }
+
+// The consignment that a line goes on, if it's not divided.
+spec fn Fate.consignment(self, bookings: [Booking]) -> Text? {
+  bookings.get(try @sailing())?.consignment
 }
 
 // Takes a fate for each item and a booking for each sailing. Returns the bookings that get
 // anything, and what stays.
 fn divide(items: [LooseItem], fates: [Fate], bookings: [Booking]) -> (List<Booking>, List<Stay>) {
   proved require every booking in bookings { booking.boxes.is_empty() }
-  claim draws_on(result.0, bookings, items)
+  proved require fates.size == items.size
+    and every at, it in items { it.item.set is none or fates[at].is_whole(it.item.quantity) }
+  proved require every i, one in items {
+    every j, other in items {
+      one.item.set is none
+        or one.item.set_key() != other.item.set_key()
+        or fates[i].sailing() == fates[j].sailing()
+    }
+  }
+
+  claim draws_on(result.0, bookings, items) and splits_no_set(result.0, result.1)
   claim every id: Text {
     every sample: Item {
       pieces_planned(result.0, result.1, id, sample) == pieces_listed(items, id, sample)
@@ -87,6 +167,18 @@ fn divide(items: [LooseItem], fates: [Fate], bookings: [Booking]) -> (List<Booki
   var book = copy bookings, stay = List<Stay>()
   for at, loose in items {
     invariant draws_on(book, bookings, items)
+    invariant book.size == bookings.size
+      and every i, booking in book { booking.consignment == bookings[i].consignment }
+    invariant every set: Text {
+      every consignment: Text? {
+        if puts_set_on(book, stay, set, consignment) {
+          any i, it in items {
+            it.item.set == set and fates[i].consignment(bookings) == consignment
+          }
+        }
+      }
+    }
+
     invariant every id: Text {
       every sample: Item {
         pieces_planned(book, stay, id, sample) == pieces_listed(items[..at], id, sample)
@@ -114,6 +206,7 @@ spec fn LooseItem.is_in(self, hold: Hold) -> Bool {
 
 // Adds what goes of one item to the bookings, and the rest of it to `stay`.
 fn divide_item(loose: LooseItem, fate: Fate, edit book: List<Booking>, edit stay: List<Stay>) {
+  proved require loose.item.set is none or fate.is_whole(loose.item.quantity)
   claim book.size == (old book).size
     and every at, booking in book { booking.only_adds((old book)[at], loose) }
   claim every id: Text {
@@ -124,8 +217,26 @@ fn divide_item(loose: LooseItem, fate: Fate, edit book: List<Booking>, edit stay
     }
   }
 
+  claim every set: Text {
+    every consignment: Text? {
+      if puts_set_on(book, stay, set, consignment) {
+        puts_set_on(old book, old stay, set, consignment)
+          or (loose.item.set == set and fate.consignment(old book) == consignment)
+      }
+    }
+  }
+
   var left: Pieces = loose.item.quantity
-  for share in fate.shares {
+  for done, share in fate.shares {
+    invariant loose.item.set is none or left == if done == 0 { loose.item.quantity } else { 0 }
+    invariant every at, booking in book {
+      every set: Text {
+        if booking.has_set(set) {
+          (old book)[at].has_set(set) or (loose.item.set == set and fate.sailing() == at)
+        }
+      }
+    }
+
     invariant book.size == (old book).size
       and every at, booking in book { booking.only_adds((old book)[at], loose) }
     invariant every id: Text {
@@ -161,6 +272,10 @@ spec fn Booking.only_adds(self, before: Booking, loose: LooseItem) -> Bool {
 // Items come box after box, so if anything of this one's box is here, it's in the last entry.
 fn Booking.add(edit self, loose: LooseItem, share: Share) {
   claim @only_adds(old self, loose)
+  claim every set: Text {
+    if @has_set(set) { (old self).has_set(set) or loose.item.set == set }
+  }
+
   claim every id: Text {
     every sample: Item {
       @pieces_from(id, sample)

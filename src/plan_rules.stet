@@ -39,3 +39,29 @@ pub spec fn pieces_if_like(item: Item, sample: Item) -> Int {
 spec fn is_like(item: Item, sample: Item) -> Bool {
   item == Item { ..sample, quantity: item.quantity }
 }
+
+// All the items that name one set are on one consignment, or all stay.
+pub spec fn splits_no_set(book: [Booking], stay: [Stay]) -> Bool {
+  every one: (Text, Text?) {
+    every other: (Text, Text?) {
+      if puts_set_on(book, stay, one.0, one.1) and puts_set_on(book, stay, other.0, other.1) {
+        one.1 == other.1 or name_key(one.0) != name_key(other.0)
+      }
+    }
+  }
+}
+
+// Whether any item that spells its set this way goes on this consignment, or stays if that's none.
+spec fn puts_set_on(book: [Booking], stay: [Stay], set: Text, consignment: Text?) -> Bool {
+  if consignment is none {
+    any it in stay { it.item.set == set }
+  } else {
+    any booking in book { booking.consignment == consignment and booking.has_set(set) }
+  }
+}
+
+spec fn Booking.has_set(self, set: Text) -> Bool {
+  any hold in @boxes {
+    any item in hold.items { item.set == set }
+  }
+}

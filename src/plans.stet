@@ -10,12 +10,12 @@ import server/http
 import ./allowance { Allowance, Line, Pieces, Usage, value_of }
 import ./boxes { Item, SavedBox }
 import ./bulletin { Bulletin }
-import ./limits { Limits }
+import ./limits { Limits, name_key }
 import ./money { Currency, Pesos }
 import ./placing { place }
-import ./planner { lots_of }
+import ./planner { Lot, lots_of }
 import ./repacking { pieces_like }
-import ./room { Room, Sailing }
+import ./room { Placement, Room, Sailing, count_placed }
 import ./shipments { Assessment, assess_year, line_for }
 import ./suggestions { Hold }
 
@@ -61,6 +61,8 @@ pub fn plan_for(
       }
     }
   }
+
+  claim splits_no_set(result.book, result.stay)
 
   years = open_years(bulletin, boxes)
   if first_unsettled(years) is some(consignment) { return Plan { settle_first: consignment } }
