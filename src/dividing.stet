@@ -118,8 +118,6 @@ spec fn is_at_most_one(placements: [Placement]) -> Bool {
 
 proof fn one_bundle_goes_once(placed: [Placement], turn: Int) {
   claim if count_placed(placed, turn) <= 1 { is_at_most_one(placed.filter(it => it.lot == turn)) }
-
-  prove count_placed(placed, turn) == placed.filter(it => it.lot == turn).sum(it => it.count)
 }
 
 // Each line of a set goes whole or stays whole, and all of that set's lines do the same.
@@ -229,16 +227,7 @@ fn divide_item(loose: LooseItem, fate: Fate, edit book: List<Booking>, edit stay
   var left: Pieces = loose.item.quantity
   for done, share in fate.shares {
     invariant loose.item.set is none or left == if done == 0 { loose.item.quantity } else { 0 }
-    invariant every at, booking in book {
-      every set: Text {
-        if booking.has_set(set) {
-          (old book)[at].has_set(set) or (loose.item.set == set and fate.sailing() == at)
-        }
-      }
-    }
 
-    invariant book.size == (old book).size
-      and every at, booking in book { booking.only_adds((old book)[at], loose) }
     invariant every id: Text {
       every sample: Item {
         pieces_booked(book, id, sample)

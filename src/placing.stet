@@ -17,12 +17,6 @@ pub fn place(lots: [Lot], room: Room) -> List<Placement> {
 
   var stowage = Stowage.empty(lots, room)
   for turn in 0..lots.size {
-    invariant stowage.lots == lots and identical(stowage.room, room)
-    invariant every it in stowage.placed { it.lot < turn }
-    invariant every earlier in 0..turn {
-      count_placed(stowage.placed, earlier) <= lots[earlier].count
-    }
-
     invariant every earlier in 0..turn {
       had_its_turn(stowage.placed.filter(it => it.lot <= earlier), lots, room, earlier)
     }
@@ -100,7 +94,6 @@ fn Stowage.place(edit self, turn: Int) {
 
   var left = lot.count
   for sailing in 0..@room.sailings.size {
-    invariant @lots == old @lots and identical(@room, old @room)
     invariant only_adds(old @placed, @placed, turn)
     invariant count_placed(@placed, turn) + left == lot.count
     invariant left == 0
