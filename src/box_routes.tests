@@ -63,6 +63,50 @@ test "a box can be unbooked, moved and deleted only until it sails" {
   })
 }
 
+test "a box is ready until its sender says otherwise" {
+  with_server(() => {
+    (cora, ana) = (open_office(), sign_up("ana"))
+    march = add_consignment(cora, "2027-03-15")
+    posted = ana.post("/boxes", box_json(march, [item("ham", 2, 20)]))
+    path = "/boxes/{posted.text_at("id")}"
+    expect posted.json_at("ready") == "true"
+    expect ana.patch(path, `{"consignment":null,"ready":false}`).json_at("ready") == "false"
+    expect ana.patch(path, `{"recipient":"Tito Boy"}`).json_at("ready") == "false"
+
+    kill()
+    start([])
+    expect ana.get(path).json_at("ready") == "false"
+    expect ana.get("/boxes").json_at("items.0.ready") == "false"
+
+    expect ana.patch(path, json.object().put("consignment", march).finish()).status() == 200
+    sender = cora.get("/consignments/{march}/senders").text_at("items.0.sender")
+    expect shipment(ana, march).json_at("boxes.0.ready") == "false"
+    expect cora.get("/consignments/{march}/senders/{sender}").json_at("boxes.0.ready") == "false"
+
+    change_schedule(cora, march, `{"stage":"sailed"}`)
+    refusal = ana.patch(path, `{"ready":true}`)
+    expect refusal.status() == 409 and refusal.text_at("error") == "sailed"
+  })
+}
+
+test "ready has to be true or false" {
+  with_server(() => {
+    (cora, ana) = (open_office(), sign_up("ana"))
+    ship = add_consignment(cora, "2027-03-15")
+    good = box_json(ship, [item("ham", 2, 20)]).replace(`"items"`, `"ready":false,"items"`)
+    path = "/boxes/{ana.post("/boxes", good).text_at("id")}"
+    for value in [`"no"`, `"true"`, `""`, "0", "1", "null"] {
+      posted = ana.post("/boxes", good.replace("false", value))
+      for refusal in [posted, ana.patch(path, `{"ready":` + value + `}`)] {
+        expect refusal.status() == 400 and refusal.text_at("error") == "bad_request"
+        expect refusal.text_at("field") == "ready"
+      }
+    }
+
+    expect ana.get("/boxes").int_at("items.size") == 1 and ana.get(path).json_at("ready") == "false"
+  })
+}
+
 test "a sender whom a suggestion took over the quota can still book what was held" {
   set_time_limit(120s)
 

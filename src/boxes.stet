@@ -30,8 +30,16 @@ pub spec fn Item.set_key(self) -> Text? {
 
 pub type Items = List<Item> where 1 <= it.size <= 200
 
-// A box with no consignment is waiting for a later one, and counts against nothing.
-pub data GiftBox { recipient: Description, currency: Currency, consignment: Text?, items: Items }
+// A box with no consignment is waiting for a later one, and counts against nothing. One that
+// isn't `ready` is still being filled, and only plans look at that.
+pub data GiftBox {
+  recipient: Description,
+  currency: Currency,
+  consignment: Text?,
+  items: Items,
+  ready: Bool = true,
+}
+
 pub GiftBox is Json
 
 pub data SavedBox { id: Text, box: GiftBox }

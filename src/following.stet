@@ -138,6 +138,7 @@ pub spec fn is_repacked(
   stored is some(box)
     and box.recipient == original.recipient
     and box.currency == original.currency
+    and box.ready == original.ready
     and box.consignment == consignment
     and box.items == items
 }

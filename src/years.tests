@@ -29,7 +29,7 @@ table Name   | spelling: Label {
 
 data DrawnItem { kind: Name, set: Name?, priority: Priority, quantity: Few, value: Few }
 type DrawnItems = List<DrawnItem> where 1 <= it.size <= 200
-data DrawnBox { ship: Few, in_dollars: Bool, items: DrawnItems }
+data DrawnBox { ship: Few, in_dollars: Bool, ready: Bool, items: DrawnItems }
 
 fn DrawnBox.declared(self) -> GiftBox {
   items = @items.map(it => {
@@ -39,7 +39,7 @@ fn DrawnBox.declared(self) -> GiftBox {
   currency: Currency = if @in_dollars { "USD" } else { "PHP" }
 
   // The recipient records the ship, which a held box would otherwise forget.
-  GiftBox { recipient: "{@ship}", currency, consignment: "{@ship}", items }
+  GiftBox { recipient: "{@ship}", currency, consignment: "{@ship}", items, ready: @ready }
 }
 
 // A limit of zero holds everything, so it's only one choice in eight.
@@ -80,20 +80,20 @@ data Ledger {
   rates_on_arrival: [Int; 4] = [3; 4],
 }
 
-data Piece is Json { ship: Text, is_booked: Bool, currency: Text, item: Item }
+data Piece is Json { ship: Text, is_booked: Bool, currency: Text, ready: Bool, item: Item }
 
-fn pieces_of(ship: Str, is_booked: Bool, currency: Str, items: [Item]) -> List<Piece> {
+fn pieces_of(ship: Str, is_booked: Bool, currency: Str, ready: Bool, items: [Item]) -> List<Piece> {
   items.flat_map(declared => {
-    piece = Piece { ship, is_booked, currency, item: Item { ..declared, quantity: 1 } }
+    piece = Piece { ship, is_booked, currency, ready, item: Item { ..declared, quantity: 1 } }
     List.filled(declared.quantity, piece)
   })
 }
 
 fn pieces_in(state: State, tx: Tx) -> List<Piece> {
   state.boxes.all().values().filter(row => row.owner == "ana").flat_map(row => {
-    GiftBox { recipient, currency, consignment, items } = access.writer_for(tx).open(row)
+    GiftBox { recipient, currency, consignment, items, ready } = access.writer_for(tx).open(row)
     expect consignment is none or consignment == recipient
-    pieces_of(recipient, consignment is not none, currency, items)
+    pieces_of(recipient, consignment is not none, currency, ready, items)
   })
 }
 
@@ -216,7 +216,11 @@ fn Ledger.follow(self, edit state: State, edit tx: Tx, ship: Int) {
   }
 
   sent = on_board(after, ship)
-  held = suggestion.hold.flat_map(hold => pieces_of("{ship}", false, hold.currency, hold.items))
+  held = suggestion.hold.flat_map(hold => {
+    source = shown.boxes.first_where(it => it.id == hold.box) else panic("it's on the ship")
+    pieces_of("{ship}", false, hold.currency, source.declared.value.ready, hold.items)
+  })
+
   expect in_any_order(sent + held) == in_any_order(declared)
   expect @allows(before, ship, sent) and @pesos(ship, sent) == suggestion.value_after
 
@@ -397,7 +401,7 @@ fn draw_box(edit rng: Rng) -> DrawnBox {
     value: rng.below(4),
   })
 
-  DrawnBox { ship: rng.below(4), in_dollars: rng.below(2) == 0, items }
+  DrawnBox { ship: rng.below(4), in_dollars: rng.below(2) == 0, ready: rng.below(2) == 0, items }
 }
 
 fn draw_voyage(edit rng: Rng) -> Voyage {
