@@ -2,7 +2,7 @@
 part of plans
 
 // An item of the loose box whose id is `box`.
-data LooseItem { box: Text, currency: Currency, item: Item }
+data LooseItem { box: Text, currency: Currency, ready: Bool, item: Item }
 
 // Returns them in the order that they were declared, box after box.
 fn loose_items(boxes: [SavedBox]) -> List<LooseItem> {
@@ -25,6 +25,7 @@ fn loose_items(boxes: [SavedBox]) -> List<LooseItem> {
       items += saved.box.items.map(item => LooseItem {
         box: saved.id,
         currency: saved.box.currency,
+        ready: saved.box.ready,
         item,
       })
     }
@@ -44,20 +45,28 @@ fn LooseItem.line(self, bulletin: Bulletin) -> Line {
   line_for(@item, bulletin.current_rate(@currency) else panic("a currency never loses its rate"))
 }
 
+// Takes a line for each item, and returns the lots that get a turn. A set that's partly in a box
+// that isn't ready gets none, since booking the rest of it would split it.
+fn ready_lots(items: [LooseItem], lines: [Line]) -> List<Lot> {
+  var lots = lots_of(lines)
+  lots.retain(lot => lot.members.all(at => items[at].ready))
+  lots
+}
+
 // What goes of one line on one sailing.
 data Share { sailing: Int, quantity: Pieces, value: Pesos }
 
 // Where one line goes, and the reason to give for any of it that stays.
-data Fate { shares: List<Share> = [], reason: Reason = :no_room }
+data Fate { shares: List<Share> = [], reason: Reason }
 
-fn fates_of(lines: [Line], room: Room, latest: Limits?) -> List<Fate> {
+// A line that's in none of `lots` stays as `not_ready`.
+fn fates_of(lines: [Line], lots: [Lot], room: Room, latest: Limits?) -> List<Fate> {
   claim keeps_sets_together(result, lines)
 
-  lots = lots_of(lines)
   placed = place(lots, room)
   by_lot = placed.group_by(it => it.lot)
   whole_year = latest.map(limits => Allowance.after(Usage {}, limits))
-  var fates = List.filled(lines.size, Fate {})
+  var fates = List.filled(lines.size, Fate { reason: :not_ready })
   for turn, lot in lots {
     invariant keeps_sets_together(fates, lines)
 

@@ -28,7 +28,7 @@ pub PlanOptions is http.Query { null_is_none = false }
 pub data Booking { consignment: Text, arrival: Date, value_after: Pesos, boxes: List<Hold> }
 pub Booking is Json
 
-pub type Reason = too_large | no_room
+pub type Reason = too_large | no_room | not_ready
 pub data Stay { box: Text, item: Item, reason: Reason }
 pub Stay is Json
 
@@ -69,7 +69,8 @@ pub fn plan_for(
 
   items = loose_items(boxes)
   (room, bookings) = room_in(bulletin, years, options)
-  fates = fates_of(items.map(it => it.line(bulletin)), room, bulletin.latest_limits())
+  lines = items.map(it => it.line(bulletin))
+  fates = fates_of(lines, ready_lots(items, lines), room, bulletin.latest_limits())
 
   (book, stay) = divide(items, fates, bookings)
   Plan { id: id_of(book, plans_booked), book, stay }

@@ -61,8 +61,15 @@ pub fn add_box(sender: TestClient, consignment: Str, items: [Item]) -> Text {
   sender.post("/boxes", box_json(consignment, items)).text_at("id")
 }
 
-pub fn add_loose_box(sender: TestClient, items: [Item]) -> Text {
-  box = GiftBox { recipient: "Lola Nena", currency: "USD", consignment: none, items: copy items }
+pub fn add_loose_box(sender: TestClient, items: [Item], ready: Bool = true) -> Text {
+  box = GiftBox {
+    recipient: "Lola Nena",
+    currency: "USD",
+    consignment: none,
+    items: copy items,
+    ready,
+  }
+
   sender.post("/boxes", json.encode(box)).text_at("id")
 }
 
