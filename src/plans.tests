@@ -22,7 +22,7 @@ data World { limits: List<(Int, Limits)>, ships: List<Schedule>, boxes: List<Sav
 const pesos_per_dollar = 3
 
 // One piece of the item at `position` in a box. It's on no ship if it's loose.
-data Piece { box: Text, position: Int, item: Item, pesos: Int, ship: Int? }
+data Piece { box: Text, position: Int, ready: Bool, item: Item, pesos: Int, ship: Int? }
 
 fn World.pieces(self) -> List<Piece> {
   var pieces = List<Piece>()
@@ -32,6 +32,7 @@ fn World.pieces(self) -> List<Piece> {
       piece = Piece {
         box: saved.id,
         position,
+        ready: saved.box.ready,
         item: Item { ..declared, quantity: 1 },
         pesos: declared.unit_value.units / 1_000 * rate,
         ship: saved.box.consignment?.to_int(),
@@ -117,6 +118,8 @@ fn World.planned(self, options: PlanOptions) -> List<Piece> {
   before = @pieces()
   var pieces = copy before
   for group in turns(before) {
+    if group.any(at => not before[at].ready) { continue }
+
     for ship in @open_ships() {
       arrival = @ships[ship].arrival
       if @limits_in(arrival.year) is none or arrival < (options.not_before else arrival) {
@@ -169,7 +172,14 @@ fn World.plan(self, options: PlanOptions) -> Plan {
     (piece, alone) = (after[same[0]], companions(before, same[0]).map(at => before[at]))
     is_too_large = @limits.last() is some((_, latest))
       and (worth(alone) > latest.yearly_value or not has_few_enough(alone, latest))
-    reason: Reason = if is_too_large { :too_large } else { :no_room }
+    reason: Reason = if alone.any(it => not it.ready) {
+      :not_ready
+    } else if is_too_large {
+      :too_large
+    } else {
+      :no_room
+    }
+
     plan.stay.push(Stay {
       box: piece.box,
       item: Item { ..piece.item, quantity: same.size },
@@ -205,7 +215,7 @@ fn World.in_any_order(self, pieces: [Piece]) -> List<Text> {
   pieces
     .map(piece => {
       box = @boxes.first_where(saved => saved.id == piece.box)?.box else panic("it's in a box")
-      "{box.recipient} {box.currency} {piece.ship else -1} {json.encode(piece.item)}"
+      "{box.recipient} {box.currency} {box.ready} {piece.ship else -1} {json.encode(piece.item)}"
     })
     .sorted()
 }
@@ -247,6 +257,7 @@ fn World.expect_boxes_as_shown(self, plan: Plan, ids: [Text], after: [SavedBox])
   untouched = @boxes.filter(saved => not ids.has(saved.id))
   rests = Set.of(plan.stay.map(it => it.box).filter(box => ids.has(box)))
   expect untouched.all(saved => after.has(saved))
+  expect @boxes.all(saved => saved.box.ready or after.has(saved))
   expect after.size == untouched.size + ids.size + rests.size
 }
 
@@ -255,14 +266,30 @@ test "a plan is what the ticket describes, and booking it saves just that" (seed
   for _ in 0..3 {
     var world = draw_world(edit rng)
     var state = world.state(), tx = saved_state.fake_tx("ana", Moment.epoch())
-    for _ in 0..5 {
-      options = PlanOptions {
-        not_before: if rng.below(3) == 0 { draw_date(edit rng) } else { none },
-        new_shipments: if rng.below(2) == 0 { rng.below(3) } else { none },
-      }
+    for _ in 0..5 { world.play(edit state, edit tx, draw_options(edit rng)) }
+  }
+}
 
-      world.play(edit state, edit tx, options)
-    }
+// This doesn't use the model. The extra box has no sets, since the rest of one would wait for it.
+test "one more loose box that isn't ready changes nothing that a plan books" (seed: u64) {
+  var rng = random.new(seed)
+  viewer = access.writer_for(saved_state.fake_tx("ana", Moment.epoch()))
+  for _ in 0..3 {
+    (world, options) = (draw_world(edit rng), draw_options(edit rng))
+    items = List.filled_by(3, _ => Item { ..draw_item(edit rng), priority: :high, set: none })
+    box = GiftBox { recipient: "Lola", currency: "USD", consignment: none, items, ready: false }
+    fuller = World { ..world, boxes: world.boxes + [SavedBox { id: "an older box", box }] }
+
+    plan = current_plan(fuller.state(), viewer, options)
+    expect Plan { ..plan, stay: plan.stay.filter(it => it.box != "an older box") }
+      == current_plan(world.state(), viewer, options)
+  }
+}
+
+fn draw_options(edit rng: Rng) -> PlanOptions {
+  PlanOptions {
+    not_before: if rng.below(3) == 0 { draw_date(edit rng) } else { none },
+    new_shipments: if rng.below(2) == 0 { rng.below(3) } else { none },
   }
 }
 
@@ -274,13 +301,13 @@ fn draw_world(edit rng: Rng) -> World {
     Schedule { name: "MV", arrival: draw_date(edit rng), stage }
   })
 
-  boxes = List.filled_by(6, number => {
+  boxes = List.filled_by(7, number => {
     consignment: Text? = if rng.below(3) == 0 { "{rng.below(ships.size)}" } else { none }
     currency: Currency = if rng.below(2) == 0 { "USD" } else { "PHP" }
     items = List.filled_by(1 + rng.below(3), _ => draw_item(edit rng))
     SavedBox {
       id: "box {number}",
-      box: GiftBox { recipient: "{number}", currency, consignment, items },
+      box: GiftBox { recipient: "{number}", currency, consignment, items, ready: rng.below(7) > 0 },
     }
   })
 

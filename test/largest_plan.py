@@ -26,6 +26,18 @@ def plan_and_book(token, new_shipments, status=200):
     return plan, call(token, "POST", "/plan/book", approval, status)
 
 
+def plan_with_nothing_ready(token):
+    """Marks each of a full quota's boxes as not ready, and then as ready again."""
+    ids = {it["box"] for it in call(token, "GET", "/plan?new_shipments=0")["stay"]}
+    for box in ids:
+        call(token, "PATCH", f"/boxes/{box}", {"ready": False})
+
+    plan = call(token, "GET", "/plan")
+    assert plan["id"] is None and [it["reason"] for it in plan["stay"]] == ["not_ready"] * MAX_ITEMS
+    for box in ids:
+        call(token, "PATCH", f"/boxes/{box}", {"ready": True})
+
+
 def book_in_halves(token, box_count, refusal):
     """Books half of each item, which makes exactly twice the quota, and then the rest."""
     assert len(plan_and_book(token, 1)[1]["booked_boxes"]) == box_count
@@ -64,6 +76,7 @@ try:
     assert plan_and_book(ben, 2, 409)[1]["error"] == "too_many_items"
 
     set_limits(cora, 5_000)
+    plan_with_nothing_ready(ben)
     book_in_halves(ana, MAX_BOXES, "too_many_boxes")
     book_in_halves(ben, MAX_ITEMS // MAX_ITEMS_PER_BOX, "too_many_items")
 
