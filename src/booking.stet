@@ -67,7 +67,7 @@ pub fn approved_parts(
 ) -> List<BoxPart> {
   claim if succeeds {
     every it in result {
-      is_loose(state, viewer.sender(), it.source) and it.is_ashore(state.bulletin())
+      is_loose_and_ready(state, viewer.sender(), it.source) and it.is_ashore(state.bulletin())
     }
   }
 
@@ -202,12 +202,12 @@ spec fn BoxPart.comes_from(self, book: [Booking], boxes: [SavedBox]) -> Bool {
 }
 
 spec fn BoxPart.is_addressed_like(self, box: GiftBox) -> Bool {
-  @box.recipient == box.recipient and @box.currency == box.currency
+  @box.recipient == box.recipient and @box.currency == box.currency and @box.ready == box.ready
 }
 
 // The first part of each box takes that box's place. Returns the id of each part.
 fn save_parts(parts: [BoxPart], edit state: State, edit tx: Tx) -> List<Text> {
-  proved require every it in parts { is_loose(state, tx.user_id, it.source) }
+  proved require every it in parts { is_loose_and_ready(state, tx.user_id, it.source) }
   claim saves_parts(parts, result, tx.user_id, old state, state)
   claim identical(state, State { ..old state, boxes: state.boxes })
 
@@ -255,19 +255,20 @@ spec fn saves_parts(
     and changes_only(ids, sender, before, after)
 }
 
-spec fn is_loose(state: State, sender: Str, id: Str) -> Bool {
-  stored_box(state, sender, id) is some(box) and box.consignment is none
+spec fn is_loose_and_ready(state: State, sender: Str, id: Str) -> Bool {
+  stored_box(state, sender, id) is some(box) and box.consignment is none and box.ready
 }
 
 spec fn BoxPart.is_ashore(self, bulletin: Bulletin) -> Bool {
   if @box.consignment is some(id) { bulletin.is_open(id) }
 }
 
-// Whatever was booked stays as it was, and nothing is put on a consignment that has sailed.
+// Whatever was booked or isn't ready stays as it was, and nothing is put on a consignment that has
+// sailed.
 spec fn moves_only_loose_boxes(before: State, after: State) -> Bool {
   every key: (Text, Text) {
     identical(after.boxes.row(key), before.boxes.row(key))
-      or ((before.boxes.row(key) is none or is_loose(before, key.0, key.1))
+      or ((before.boxes.row(key) is none or is_loose_and_ready(before, key.0, key.1))
         and stored_box(after, key.0, key.1) is some(box)
         and if box.consignment is some(id) { before.bulletin().is_open(id) })
   }

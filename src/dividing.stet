@@ -6,7 +6,7 @@ data LooseItem { box: Text, currency: Currency, ready: Bool, item: Item }
 
 // Returns them in the order that they were declared, box after box.
 fn loose_items(boxes: [SavedBox]) -> List<LooseItem> {
-  claim every it in result { is_loose_in(boxes, it.box, it.currency) }
+  claim every it in result { is_loose_in(boxes, it.box, it.currency, it.ready) }
   claim every id: Text {
     every sample: Item {
       pieces_listed(result, id, sample) == pieces_loose(boxes, id, sample)
@@ -48,9 +48,26 @@ fn LooseItem.line(self, bulletin: Bulletin) -> Line {
 // Takes a line for each item, and returns the lots that get a turn. A set that's partly in a box
 // that isn't ready gets none, since booking the rest of it would split it.
 fn ready_lots(items: [LooseItem], lines: [Line]) -> List<Lot> {
+  proved require items.size == lines.size
+  claim every lot in result { lot.is_made_of(lines) }
+  claim result.sorted((one, other) => one.rank_in(lines) < other.rank_in(lines))
+
+  // What isn't ready is offered no room, and anything else has a turn unless its set waits.
+  claim every at, it in items {
+    if has_a_turn(result, at) { it.ready }
+  }
+
+  claim every at in 0..items.size {
+    has_a_turn(result, at) or any i, it in items { go_together(lines, at, i) and not it.ready }
+  }
+
   var lots = lots_of(lines)
   lots.retain(lot => lot.members.all(at => items[at].ready))
   lots
+}
+
+spec fn has_a_turn(lots: [Lot], at: Int) -> Bool {
+  any lot in lots { lot.members.has(at) }
 }
 
 // What goes of one line on one sailing.
@@ -61,7 +78,9 @@ data Fate { shares: List<Share> = [], reason: Reason }
 
 // A line that's in none of `lots` stays as `not_ready`.
 fn fates_of(lines: [Line], lots: [Lot], room: Room, latest: Limits?) -> List<Fate> {
+  proved require every lot in lots { lot.is_made_of(lines) }
   claim keeps_sets_together(result, lines)
+  claim every at, fate in result { has_a_turn(lots, at) or fate.shares.is_empty() }
 
   placed = place(lots, room)
   by_lot = placed.group_by(it => it.lot)
@@ -69,6 +88,7 @@ fn fates_of(lines: [Line], lots: [Lot], room: Room, latest: Limits?) -> List<Fat
   var fates = List.filled(lines.size, Fate { reason: :not_ready })
   for turn, lot in lots {
     invariant keeps_sets_together(fates, lines)
+    invariant every at, fate in fates { has_a_turn(lots, at) or fate.shares.is_empty() }
 
     placements: List<Placement> = by_lot.get(turn) else []
     prove placements == placed.filter(it => it.lot == turn)
@@ -96,6 +116,7 @@ fn record(
   proved require lot.is_made_of(lines) and keeps_sets_together(fates, lines)
   proved require if lot.count <= 1 { is_at_most_one(placements) }
   claim keeps_sets_together(fates, lines)
+  claim every at in 0..lines.size { lot.members.has(at) or fates[at] == (old fates)[at] }
 
   for at, member in lot.members {
     invariant fates.size == lines.size and every i in 0..lines.size {
@@ -156,6 +177,7 @@ fn divide(items: [LooseItem], fates: [Fate], bookings: [Booking]) -> (List<Booki
   proved require every booking in bookings { booking.boxes.is_empty() }
   proved require fates.size == items.size
     and every at, it in items { it.item.set is none or fates[at].is_whole(it.item.quantity) }
+  proved require every at, it in items { it.ready or fates[at].shares.is_empty() }
   proved require every i, one in items {
     every j, other in items {
       one.item.set is none
@@ -199,21 +221,22 @@ fn divide(items: [LooseItem], fates: [Fate], bookings: [Booking]) -> (List<Booki
   (book, stay)
 }
 
-// Whether `book` has only the consignments of `bookings`, and the boxes that `items` are in.
+// Whether `book` has only the consignments of `bookings`, and the ready boxes that `items` are in.
 spec fn draws_on(book: [Booking], bookings: [Booking], items: [LooseItem]) -> Bool {
   every booking in book {
     bookings.any(it => it.consignment == booking.consignment)
-      and every hold in booking.boxes { items.any(it => it.is_in(hold)) }
+      and every hold in booking.boxes { items.any(it => it.may_go_in(hold)) }
   }
 }
 
-spec fn LooseItem.is_in(self, hold: Hold) -> Bool {
-  @box == hold.box and @currency == hold.currency
+spec fn LooseItem.may_go_in(self, hold: Hold) -> Bool {
+  @ready and @box == hold.box and @currency == hold.currency
 }
 
 // Adds what goes of one item to the bookings, and the rest of it to `stay`.
 fn divide_item(loose: LooseItem, fate: Fate, edit book: List<Booking>, edit stay: List<Stay>) {
   proved require loose.item.set is none or fate.is_whole(loose.item.quantity)
+  proved require loose.ready or fate.shares.is_empty()
   claim book.size == (old book).size
     and every at, booking in book { booking.only_adds((old book)[at], loose) }
   claim every id: Text {
@@ -264,11 +287,12 @@ fn divide_item(loose: LooseItem, fate: Fate, edit book: List<Booking>, edit stay
 
 spec fn Booking.only_adds(self, before: Booking, loose: LooseItem) -> Bool {
   @consignment == before.consignment
-    and every hold in @boxes { loose.is_in(hold) or before.boxes.has(hold) }
+    and every hold in @boxes { loose.may_go_in(hold) or before.boxes.has(hold) }
 }
 
 // Items come box after box, so if anything of this one's box is here, it's in the last entry.
 fn Booking.add(edit self, loose: LooseItem, share: Share) {
+  proved require loose.ready
   claim @only_adds(old self, loose)
   claim every set: Text {
     if @has_set(set) { (old self).has_set(set) or loose.item.set == set }

@@ -1,10 +1,13 @@
 // The terms in which the claims about a plan are written.
 part of plans
 
-pub spec fn is_loose_in(boxes: [SavedBox], id: Str, currency: Str) -> Bool {
-  boxes.any(
-    saved => saved.id == id and saved.box.currency == currency and saved.box.consignment is none
-  )
+pub spec fn is_loose_in(boxes: [SavedBox], id: Str, currency: Str, ready: Bool) -> Bool {
+  any saved in boxes {
+    saved.id == id
+      and saved.box.currency == currency
+      and saved.box.consignment is none
+      and saved.box.ready == ready
+  }
 }
 
 // These count the pieces from the box with this id that are declared just as `sample` is.

@@ -10,6 +10,7 @@ import server/http
 import ./allowance { Allowance, Line, Pieces, Usage, value_of }
 import ./boxes { Item, SavedBox }
 import ./bulletin { Bulletin }
+import ./cargo_rules { go_together }
 import ./limits { Limits, name_key }
 import ./money { Currency, Pesos }
 import ./placing { place }
@@ -50,7 +51,7 @@ pub fn plan_for(
 ) -> Plan {
   claim every booking in result.book { bulletin.is_open(booking.consignment) }
   claim every booking in result.book {
-    every hold in booking.boxes { is_loose_in(boxes, hold.box, hold.currency) }
+    every hold in booking.boxes { is_loose_in(boxes, hold.box, hold.currency, ready: true) }
   }
 
   // What goes and what stays of each loose box add up to just what was declared.
