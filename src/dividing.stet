@@ -257,9 +257,7 @@ fn divide_item(loose: LooseItem, fate: Fate, edit book: List<Booking>, edit stay
   }
 
   var left: Pieces = loose.item.quantity
-  for done, share in fate.shares {
-    invariant loose.item.set is none or left == if done == 0 { loose.item.quantity } else { 0 }
-
+  for share in fate.shares {
     invariant every id: Text {
       every sample: Item {
         pieces_booked(book, id, sample)

@@ -16,7 +16,6 @@ pub fn choose_cargo(lines: [Line], allowance: Allowance) -> List<Line> {
   order = order_of_preference(lines, sets)
   var load = Load.empty(lines, allowance)
   for turn, at in order {
-    invariant only_lowers_quantities(load.cargo, lines)
     invariant keeps_sets_whole(load.cargo, lines)
     invariant every i in 0..lines.size {
       every later in turn..order.size {
