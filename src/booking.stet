@@ -71,7 +71,7 @@ pub fn approved_parts(
     }
   }
 
-  // A box's parts are for its recipient, in its currency, and add up to just what it declared.
+  // A box's parts have its recipient, currency and `ready`, and add up to just what it declared.
   claim if succeeds {
     every it in result {
       stored_box(state, viewer.sender(), it.source) is some(source) and it.is_addressed_like(source)
