@@ -28,6 +28,13 @@ test "limits that make no sense are refused, and so are a sender's" {
   })
 }
 
+test "a kind can't be listed with both apostrophes" {
+  with_server(() => {
+    toys = `[{"kind":"child's toy","quantity":5},{"kind":"child’s toy","quantity":3},`
+    expect open_office().put("/limits/2027", usual_limits.replace("[", toys)).status() == 400
+  })
+}
+
 test "the specialist sets exchange rates, and senders read them" {
   with_server(() => {
     (cora, ana) = (open_office(), sign_up("ana"))

@@ -174,6 +174,27 @@ test "what could never fit is too large, and what could has no room" {
   })
 }
 
+test "a set is held whole and stays whole, however its name is typed" {
+  with_ships((_, ana, ships) => {
+    (one, other) = each(("Lola's pc", "Lola’s pc"), (`the "good" pc`, "the “good” pc"))
+    pc = [item("computer", 1, 2_000, set: one), item("monitor", 1, 1_500, set: other)]
+    _ = add_box(ana, ships.march, pc)
+    checked = shipment(ana, ships.march)
+    expect json.decode<List<Item>>(checked.json_at("suggestion.hold.0.items")) == pc
+
+    expect follow(ana, ships.march, checked.text_at("suggestion.id")).status() == 200
+    expect outline(ana.get("/plan")) == "too_large: 1 computer; too_large: 1 monitor"
+  })
+}
+
+test "a name without its apostrophe is another set" {
+  with_ships((_, ana, ships) => {
+    monitor = item("monitor", 1, 1_500, set: "Lolas pc")
+    _ = add_box(ana, ships.march, [item("computer", 1, 2_000, set: "Lola's pc"), monitor])
+    expect shipment(ana, ships.march).json_at("suggestion.hold.0.items") == json.encode([monitor])
+  })
+}
+
 test "the reason goes by the latest limits, and there may be none" {
   with_server(() => {
     (cora, ana) = (log_in("cora"), sign_up("ana"))
