@@ -16,7 +16,17 @@ fn chars_with(property: Str) -> List<Char> {
   chars
 }
 
-// Writes the words in any case, with any spaces around them and invisible characters anywhere.
+// The ways that a keyboard may type a character.
+fn forms_of(letter: Char) -> List<Char> {
+  match letter {
+    '\'' => "'‘’".char_list()
+    '"' => `"“”`.char_list()
+    else => [letter, unicode.upper_char(letter)]
+  }
+}
+
+// Writes the words in any case and with any quotes, with any spaces around them and invisible
+// characters anywhere.
 fn respell(words: Str, edit rng: Rng) -> Label {
   (spaces, invisible) = (chars_with("White_Space"), chars_with("Default_Ignorable_Code_Point"))
   var spelling = ""
@@ -25,20 +35,46 @@ fn respell(words: Str, edit rng: Rng) -> Label {
     if letter == ' ' {
       for _ in 0..=rng.below(2) { spelling.push_char(spaces[rng.below(spaces.size)]) }
     } else {
-      spelling.push_char(if rng.below(2) == 0 { unicode.upper_char(letter) } else { letter })
+      forms = forms_of(letter)
+      spelling.push_char(forms[rng.below(forms.size)])
     }
   }
 
   spelling
 }
 
+// No two of these read the same. The last has a Cyrillic first letter.
+const names: List<Text> = [
+  "tea set",
+  "teas et",
+  "teaset",
+  "tea-set",
+  "piña",
+  "pina",
+  "pa's",
+  "pas",
+  `pa"s`,
+  "pa`s",
+  "pa′s",
+  "'pc'",
+  `"pc"`,
+  "«pc»",
+  "„pc\u{201f}",
+  "pc",
+  "ｐｃ",
+  "\u{440}c",
+]
+
 test "two names are one kind, one set and one limit exactly when they read the same" (seed: u64) {
   var rng = random.new(seed)
-  names = ["tea set", "teas et", "teaset", "piña", "pina"]
-  (first, second) = (names[rng.below(names.size)], names[rng.below(names.size)])
-  (one, other) = (respell(first, edit rng), respell(second, edit rng))
-  is_same = first == second
+  spellings = names.map(name => respell(name, edit rng))
+  for at, name in names {
+    one = respell(name, edit rng)
+    for other_at, other in spellings { expect_compared(one, other, is_same: at == other_at) }
+  }
+}
 
+fn expect_compared(one: Label, other: Label, is_same: Bool) {
   lines = [one, other].map(name => line_for(item(name, 1, 1, set: name), 1))
   expect (lines[0].kind == lines[1].kind) == is_same
   expect (lines[0].set == lines[1].set) == is_same
