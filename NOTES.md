@@ -18,6 +18,7 @@
 12. Nothing stays that could still be added to a consignment that the plan may use, unless it or part of its set is in a loose box that isn't ready. Nothing stays to make room for something that matters less.
 13. A plan never books anything from a box that isn't ready, and booking a plan leaves that box untouched.
 14. A loose box that isn't ready uses none of my allowance.
+15. Names that differ only in case, extra spaces, invisible characters or curly quotes are one kind or set.
 
 ## Other rules
 - A sender is an account, and anyone may sign up. No route disables an account or changes a password. Nothing stops one person from having two, each with its own allowance and quota, or knows what they sent with another forwarder.
@@ -25,7 +26,7 @@
 - Shipments that have arrived get the allowance first, then those at sea, then those still open, and within each by arrival date and then by the consignment's age. So a box that can still be repacked is never cleared at the cost of one that can't.
 - A shipment that's over a limit still uses its whole value, and one shipment.
 - A quantity limit is for one shipment, over all its boxes.
-- A kind is the sender's own word, compared without case, extra spaces or invisible characters.
+- A kind is the sender's own word. Names are saved and shown as typed, except that `excesses` gives a kind in the form that's compared, in lower case and with straight quotes.
 - A year's limits stay in force until a later year has its own. A year before any limits gets 409 `no_limits`.
 - Corrected limits apply to the whole year, so a shipment that has arrived and was cleared can later show as over. Limits can be overwritten, but not removed.
 - Limits that list a kind twice are refused.

@@ -7,11 +7,19 @@ import ./money { Pesos }
 pub type Label = Text
   where not unicode.trim(it).is_empty() and it.char_count() <= 40, "must have 1 to 40 characters"
 
-// Two labels name the same kind or set if they have the same key. Besides case, it ignores what a
-// reader can't see: invisible characters, and which spaces stand between the words.
+// Two labels name the same kind or set if they have the same key. It ignores case, invisible
+// characters, which spaces stand between the words, and whether a keyboard curled the quotes.
 pub fn name_key(label: Str) -> Text {
-  visible = unicode.split_where(label, unicode.is_default_ignorable).join("")
-  unicode.name_key(unicode.words(visible).join(" "))
+  var plain = ""
+  for char in label.chars {
+    match char {
+      '‘' | '’' => plain.push('\'')
+      '“' | '”' => plain.push('"')
+      else => if not unicode.is_default_ignorable(char) { plain.push_char(char) }
+    }
+  }
+
+  unicode.name_key(unicode.words(plain).join(" "))
 }
 
 pub type Count = Int where 0 <= it <= 1_000_000
