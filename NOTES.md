@@ -29,7 +29,7 @@
 - A kind is the sender's own word. Names are saved and shown as typed, except that `excesses` gives a kind in the form that's compared, in lower case and with straight quotes.
 - A year's limits stay in force until a later year has its own. A year before any limits gets 409 `no_limits`.
 - Corrected limits apply to the whole year, so a shipment that has arrived and was cleared can later show as over. Limits can be overwritten, but not removed.
-- Limits that list a kind twice are refused.
+- Limits that list a kind twice are refused. If limits that were saved earlier now do, they're shown as entered, and the smaller quantity applies.
 - The year comes only from the arrival date that the specialist enters, which is the date in the Philippines. An overdue ship doesn't move by itself.
 - A request that takes a consignment to `arrived` from another stage has to give `arrival`, and the estimate's own date will do. Without it, it gets 400 `bad_request` with `field` set to `arrival`, and nothing changes. No other change needs a date.
 - A new consignment is open. The specialist may then set any stage, to undo a mistake. Reopening one lets its boxes change again, and leaving `arrived` drops the rates that it kept.

@@ -1,7 +1,7 @@
 // What's left of a sender's allowance, and whether one shipment is within it.
 import json { Json }
 import ./boxes { Priority }
-import ./limits { Count, Limits, YearlyValue, name_key }
+import ./limits { Count, Limits, YearlyValue, is_smallest_listed, name_key }
 import ./money { Pesos, UnitPesos }
 
 pub type Pieces = Int where 0 <= it <= 10_000
@@ -37,7 +37,7 @@ pub fn Allowance.after(used: Usage, limits: Limits) -> Allowance {
   Allowance {
     shipments: max(limits.shipments_per_year - used.shipments, 0),
     value: max(limits.yearly_value - used.value, 0),
-    quantities: Map.of(limits.kinds, limit => (name_key(limit.kind), limit.quantity)),
+    quantities: limits.quantities_by_kind(),
     other_quantity: limits.quantity_per_kind,
   }
 }
@@ -52,8 +52,8 @@ pub spec fn Allowance.is_left_after(self, used: Usage, limits: Limits) -> Bool {
     and every kind: Text {
       limits.lists(kind) or @quantity_of(kind) == limits.quantity_per_kind
     }
-    and if limits.lists_each_kind_once() {
-      every limit in limits.kinds { @quantity_of(name_key(limit.kind)) == limit.quantity }
+    and every limit in limits.kinds {
+      is_smallest_listed(limits.kinds, name_key(limit.kind), @quantity_of(name_key(limit.kind)))
     }
 }
 
@@ -98,7 +98,7 @@ pub proof fn within_means_every_limit_is_kept(
   used: Usage,
   limits: Limits,
 ) {
-  require allowance.is_left_after(used, limits), limits.lists_each_kind_once()
+  require allowance.is_left_after(used, limits)
   claim is_within(lines, allowance)
     == (keeps_limits(lines, used, limits) or every line in lines { line.quantity == 0 })
 }

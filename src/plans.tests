@@ -57,9 +57,9 @@ fn worth(pieces: [Piece]) -> Pesos { Pesos(pieces.sum(piece => piece.pesos)) }
 
 fn has_few_enough(cargo: [Piece], limits: Limits) -> Bool {
   cargo.all(piece => {
-    listed = limits.kinds.first_where(limit => is_same_name(limit.kind, piece.item.kind))
+    listed = limits.kinds.filter(limit => is_same_name(limit.kind, piece.item.kind))
     alike = cargo.count(other => is_same_name(other.item.kind, piece.item.kind))
-    alike <= (listed?.quantity else limits.quantity_per_kind)
+    alike <= (listed.map(limit => limit.quantity).min() else limits.quantity_per_kind)
   })
 }
 
@@ -325,11 +325,12 @@ fn draw_item(edit rng: Rng) -> Item {
   item(kind, 1 + rng.below(4), Foreign(1 + rng.below(3)), Priority.all[rng.below(3)], set)
 }
 
+// These may list a kind twice, as limits that were saved earlier may.
 fn draw_limits(edit rng: Rng) -> Limits {
   Limits {
     yearly_value: Pesos(rng.below(16) * 6),
     shipments_per_year: (rng.below(8) + 1) / 2,
     quantity_per_kind: rng.below(8),
-    kinds: List.filled(rng.below(2), KindLimit { kind: "Phone", quantity: rng.below(5) }),
+    kinds: List.filled_by(rng.below(3), _ => KindLimit { kind: "Phone", quantity: rng.below(5) }),
   }
 }
