@@ -176,7 +176,12 @@ test "what could never fit is too large, and what could has no room" {
 
 test "a set is held whole and stays whole, however its name is typed" {
   with_ships((_, ana, ships) => {
-    (one, other) = each(("Lola's pc", "Lola’s pc"), (`the "good" pc`, "the “good” pc"))
+    (one, other) = each(
+      ("Lola's pc", "Lola’s pc"),
+      (`the "good" pc`, "the “good” pc"),
+      ("pc", "pc\u{7f}"),
+      ("my pc", "my\u{2800}pc"),
+    )
     pc = [item("computer", 1, 2_000, set: one), item("monitor", 1, 1_500, set: other)]
     _ = add_box(ana, ships.march, pc)
     checked = shipment(ana, ships.march)

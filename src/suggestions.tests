@@ -40,6 +40,20 @@ test "a set isn't split by a no-break space in its name" {
   })
 }
 
+test "a phone is still a phone with a control character or a blank after it" {
+  with_server(() => {
+    (cora, ana) = (open_office(), sign_up("ana"))
+    ship = add_consignment(cora, "2027-03-15")
+    disguised = item(each("phone\u{7f}", "phone\u{1}", "phone\u{9f}", "phone\u{2800}"), 10, 100)
+    _ = add_box(ana, ship, [item("phone", 2, 100), disguised])
+
+    reply = shipment(ana, ship)
+    expect reply.json_at("excesses")
+      == `[{"limit":"quantity","kind":"phone","declared":12,"allowed":2}]`
+    expect json.decode<List<Item>>(reply.json_at("suggestion.hold.0.items")) == [disguised]
+  })
+}
+
 test "a phone is still a phone with a right-to-left mark beside it" {
   with_server(() => {
     (cora, ana) = (open_office(), sign_up("ana"))
