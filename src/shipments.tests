@@ -16,6 +16,15 @@ fn chars_with(property: Str) -> List<Char> {
   chars
 }
 
+const blanks = chars_with("White_Space") + ['\u{2800}']
+const ignorables = chars_with("Default_Ignorable_Code_Point")
+
+const controls = List
+  .filled_by(0xa0, code => Char(u8(code)))
+  .filter(char => char is not ' '..='~' and not blanks.has(char))
+
+fn pick(chars: [Char], edit rng: Rng) -> Char { chars[rng.below(chars.size)] }
+
 // The ways that a keyboard may type a character.
 fn forms_of(letter: Char) -> List<Char> {
   match letter {
@@ -28,15 +37,14 @@ fn forms_of(letter: Char) -> List<Char> {
 // Writes the words in any case and with any quotes, with any spaces around them and invisible
 // characters anywhere.
 fn respell(words: Str, edit rng: Rng) -> Label {
-  (spaces, invisible) = (chars_with("White_Space"), chars_with("Default_Ignorable_Code_Point"))
   var spelling = ""
   for letter in " {words} ".chars {
-    if rng.below(6) == 0 { spelling.push_char(invisible[rng.below(invisible.size)]) }
+    if rng.below(6) == 0 { spelling.push_char(pick(ignorables, edit rng)) }
+    if rng.below(6) == 0 { spelling.push_char(pick(controls, edit rng)) }
     if letter == ' ' {
-      for _ in 0..=rng.below(2) { spelling.push_char(spaces[rng.below(spaces.size)]) }
+      for _ in 0..=rng.below(2) { spelling.push_char(pick(blanks, edit rng)) }
     } else {
-      forms = forms_of(letter)
-      spelling.push_char(forms[rng.below(forms.size)])
+      spelling.push_char(pick(forms_of(letter), edit rng))
     }
   }
 
@@ -86,4 +94,22 @@ fn expect_compared(one: Label, other: Label, is_same: Bool) {
 
   limits.kinds.push(KindLimit { kind: other, quantity: 3 })
   expect limits.repeats_a_kind() == is_same
+}
+
+test "of all characters, just the invisible ones are ignored, and just the blanks part words" {
+  var ignored = Set<Char>(), spaces = Set<Char>(), apostrophes = Set<Char>(), quotes = Set<Char>()
+  for code in 0..=0x10ffff {
+    char = Char.of(u32(code)) else continue
+    match name_key("1{char}2") {
+      "12" => _ = ignored.add(char)
+      "1 2" => _ = spaces.add(char)
+      "1'2" => _ = apostrophes.add(char)
+      `1"2` => _ = quotes.add(char)
+      else => {}
+    }
+  }
+
+  expect spaces == Set.of(blanks)
+  expect ignored == Set.of(ignorables + controls)
+  expect apostrophes == Set.of(forms_of('\'')) and quotes == Set.of(forms_of('"'))
 }
