@@ -27,6 +27,7 @@
 - A shipment that's over a limit still uses its whole value, and one shipment.
 - A quantity limit is for one shipment, over all its boxes.
 - A kind is the sender's own word. Names are saved and shown as typed, except that `excesses` gives a kind in the form that's compared, in lower case and with straight quotes.
+- The invisible characters are Unicode's default ignorable ones, and the control characters that aren't spaces. A tab, a line break and the blank U+2800 count as spaces.
 - A year's limits stay in force until a later year has its own. A year before any limits gets 409 `no_limits`.
 - Corrected limits apply to the whole year, so a shipment that has arrived and was cleared can later show as over. Limits can be overwritten, but not removed.
 - Limits that list a kind twice are refused. If limits that were saved earlier now do, they're shown as entered, and the smaller quantity applies.

@@ -15,11 +15,17 @@ pub fn name_key(label: Str) -> Text {
     match char {
       '‘' | '’' => plain.push('\'')
       '“' | '”' => plain.push('"')
-      else => if not unicode.is_default_ignorable(char) { plain.push_char(char) }
+      '\u{2800}' => plain.push(' ')  // Braille's blank isn't one of Unicode's spaces.
+      else => if not is_invisible(char) { plain.push_char(char) }
     }
   }
 
   unicode.name_key(unicode.words(plain).join(" "))
+}
+
+// A tab or a line break is a control character too, but it parts words.
+fn is_invisible(char: Char) -> Bool {
+  unicode.is_default_ignorable(char) or (unicode.category(char) is :control and not char.is_space())
 }
 
 pub type Count = Int where 0 <= it <= 1_000_000
