@@ -8,7 +8,7 @@ import ./main { with_server }
 import ./plans { Booking, Stay }
 import ./scenes {
   add_box, add_consignment, add_loose_box, book_plan, change_schedule, follow, item, log_in,
-  open_office, shipment, sign_up, usual_limits,
+  open_office, set_clock, shipment, sign_up, usual_limits,
 }
 
 with scenarios
@@ -18,6 +18,7 @@ data Ships { march: Text, june: Text, september: Text, december: Text, february:
 // Runs a scene with the specialist, a sender and five open consignments, made out of order.
 fn with_ships(scene: fn(TestClient, TestClient, Ships)) {
   with_server(() => {
+    set_clock("2027-01-08T04:00:00Z")
     cora = open_office()
     ships = Ships {
       february: add_consignment(cora, "2028-02-15"),
@@ -299,6 +300,45 @@ test "a plan is out of date just when it would book differently" {
       stored(box, ships.march, [item("soap", 1, 1)]),
       stored(piano, none, [item("piano", 1, 9_000)]),
     ]
+  })
+}
+
+test "a plan doesn't use an overdue ship until it has a new date" {
+  with_ships((cora, ana, ships) => {
+    _ = cora.put("/limits/2026", usual_limits)
+    overdue = add_consignment(cora, "2026-12-20")
+    _ = add_box(ana, ships.march, [item("fridge", 1, 2_900)])
+    _ = add_loose_box(ana, [item("tv", 1, 2_900), item("soap", 1, 1)])
+    plan = ana.get("/plan")
+    expect outline(plan) == "03-15: 1 soap; 02-15: 1 tv"
+    expect plan.json_at("book.0.value_after") == "145050.00"
+    expect plan.json_at("book.1.value_after") == "145000.00"
+    expect ana.get("/plan?not_before=2026-01-01").body == plan.body
+
+    change_schedule(cora, overdue, `{"arrival":"2027-02-10"}`)
+    later = ana.get("/plan")
+    expect outline(later) == "02-10: 1 soap; 02-15: 1 tv"
+    expect later.json_at("book.0.value_after") == "50.00"
+  })
+}
+
+test "a ship is overdue from midnight in the Philippines, and can then only be booked by hand" {
+  with_ships((cora, ana, _) => {
+    due = add_consignment(cora, "2027-01-08")
+    box = add_loose_box(ana, [item("soap", 1, 1)])
+    set_clock("2027-01-08T15:59:00Z")
+    noted = ana.get("/plan")
+    expect outline(noted) == "01-08: 1 soap"
+
+    set_clock("2027-01-08T16:00:00Z")
+    expect is_out_of_date(book_plan(ana, noted.text_at("id")))
+    expect outline(ana.get("/plan")) == "03-15: 1 soap"
+
+    expect ana.patch("/boxes/{box}", json.object().put("consignment", due).finish()).status() == 200
+    expect ana.get("/allowance/2027").json_at("used") == `{"shipments":1,"value":50.00}`
+
+    _ = add_box(ana, due, [item("phone", 3, 100)])
+    expect ana.get("/plan").text_at("settle_first") == due
   })
 }
 

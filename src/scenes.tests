@@ -1,6 +1,7 @@
 // Steps for the tests that run the real server on a simulated network, disk and clock.
 import json
-import server/scenarios { Reply, TestClient, anonymous, as_user }
+import time
+import server/scenarios { Reply, TestClient, anonymous, as_user, checkpoint, move_clock }
 import ./boxes { GiftBox, Item, Priority, Quantity }
 import ./limits { Label }
 import ./money { Amount }
@@ -9,6 +10,11 @@ pub const server_settings: List<Text> = [
   "SPECIALIST_NAME=cora",
   "SPECIALIST_PASSWORD=cora password",
 ]
+
+pub fn set_clock(timestamp: Str) {
+  moment = time.parse(timestamp) else panic("it's a timestamp")
+  move_clock(moment - Moment.from_ms(checkpoint().at))
+}
 
 pub fn sign_up(name: Str) -> TestClient {
   as_user(name).with_login(anonymous().post("/join", "name={name}&password={name}+password", :form))
