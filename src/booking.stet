@@ -1,11 +1,13 @@
 // Saves the boxes that a plan makes.
 import error
+import time { Date }
 import server/private_rows { Private }
 import server/saved_state { Tx }
 import ./access { Viewer, stored_box }
 import ./box_routes { check_scaled_quota }
 import ./boxes { GiftBox, Item, SavedBox }
 import ./bulletin { Bulletin }
+import ./consignments { philippine_date }
 import ./plans {
   Booking, Plan, PlanOptions, Stay, is_settled, none_is_open_and_over, pieces_booked, pieces_loose,
   pieces_planned, pieces_staying, plan_for,
@@ -21,7 +23,8 @@ pub fn book_approved(
   options: PlanOptions,
   plan_id: Str,
 ) -> List<Text> {
-  spec offer = approved_parts(old state, access.writer_for(old tx), options, plan_id)
+  spec today = philippine_date((old tx).now)
+  spec offer = approved_parts(old state, access.writer_for(old tx), options, today, plan_id)
   claim succeeds == (offer succeeds)
   claim if fails { identical(state, old state) }
   claim identical(state, State {
@@ -30,7 +33,7 @@ pub fn book_approved(
     plans_booked: state.plans_booked,
   })
 
-  claim if succeeds { moves_only_loose_boxes(old state, state) }
+  claim if succeeds { moves_only_loose_boxes(old state, state, today) }
   claim if succeeds {
     any ids: List<Text> {
       saves_parts(offer, ids, tx.user_id, old state, state) and result.is_prefix_of(ids)
@@ -43,7 +46,7 @@ pub fn book_approved(
   }
 
   viewer = access.writer_for(tx)
-  parts = approved_parts(state, viewer, options, plan_id)
+  parts = approved_parts(state, viewer, options, philippine_date(tx.now), plan_id)
   var ids = save_parts(parts, edit state, edit tx)
   state.plans_booked.put(tx.user_id, Private(tx.user_id, viewer.plans_booked(state) + 1))
   if not is_settled(state.bulletin(), viewer.boxes(state)) {
@@ -63,11 +66,13 @@ pub fn approved_parts(
   state: State,
   viewer: Viewer,
   options: PlanOptions,
+  today: Date,
   plan_id: Str,
 ) -> List<BoxPart> {
   claim if succeeds {
     every it in result {
-      is_loose_and_ready(state, viewer.sender(), it.source) and it.is_ashore(state.bulletin())
+      is_loose_and_ready(state, viewer.sender(), it.source)
+        and it.is_loose_or_in_time(state.bulletin(), today)
     }
   }
 
@@ -87,7 +92,7 @@ pub fn approved_parts(
   }
 
   boxes = viewer.boxes(state)
-  plan = plan_for(state.bulletin(), boxes, viewer.plans_booked(state), options)
+  plan = plan_for(state.bulletin(), boxes, viewer.plans_booked(state), options, today)
   if plan.id != plan_id {
     fail error.conflict("That plan is out of date. Ask for a new one.", code: "out_of_date")
   }
@@ -259,17 +264,17 @@ spec fn is_loose_and_ready(state: State, sender: Str, id: Str) -> Bool {
   stored_box(state, sender, id) is some(box) and box.consignment is none and box.ready
 }
 
-spec fn BoxPart.is_ashore(self, bulletin: Bulletin) -> Bool {
-  if @box.consignment is some(id) { bulletin.is_open(id) }
+spec fn BoxPart.is_loose_or_in_time(self, bulletin: Bulletin, today: Date) -> Bool {
+  if @box.consignment is some(id) { bulletin.is_open_and_not_overdue(id, today) }
 }
 
 // Whatever was booked or isn't ready stays as it was, and nothing is put on a consignment that has
-// sailed.
-spec fn moves_only_loose_boxes(before: State, after: State) -> Bool {
+// sailed or is overdue.
+spec fn moves_only_loose_boxes(before: State, after: State, today: Date) -> Bool {
   every key: (Text, Text) {
     identical(after.boxes.row(key), before.boxes.row(key))
       or ((before.boxes.row(key) is none or is_loose_and_ready(before, key.0, key.1))
         and stored_box(after, key.0, key.1) is some(box)
-        and if box.consignment is some(id) { before.bulletin().is_open(id) })
+        and if box.consignment is some(id) { before.bulletin().is_open_and_not_overdue(id, today) })
   }
 }

@@ -61,6 +61,12 @@ pub spec fn Bulletin.is_open(self, consignment_id: Str) -> Bool {
   @consignments.row(consignment_id) is some(consignment) and consignment.schedule.stage is :open
 }
 
+pub spec fn Bulletin.is_open_and_not_overdue(self, consignment_id: Str, today: Date) -> Bool {
+  @is_open(consignment_id)
+    and @consignments.row(consignment_id) is some(consignment)
+    and consignment.schedule.arrival >= today
+}
+
 pub fn Bulletin.current_rate(self, currency: Str) -> Rate? {
   if currency == home_currency { 1 } else { @rates.get(currency) }
 }

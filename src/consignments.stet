@@ -12,6 +12,9 @@ pub type Stage = open | sailed | arrived
 pub data Schedule { name: Label, arrival: Date, stage: Stage = :open }
 pub Schedule is Json
 
+// The Philippines are at UTC+8 all year.
+pub fn philippine_date(moment: Moment) -> Date { time.date(moment + 8h) }
+
 // The fields of a schedule that the specialist gave in one request.
 pub data ScheduleChange { name: Label? = none, arrival: Date? = none, stage: Stage? = none }
 pub ScheduleChange is Json { null_is_none = false }

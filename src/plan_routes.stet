@@ -1,10 +1,12 @@
 // The routes that find sailings for a sender's loose boxes.
 import format { Flat }
 import json { Json }
+import time { Date }
 import server/http { Request, Response, SignedIn }
 import server/verbs { Verbs }
 import ./access { Viewer }
 import ./booking
+import ./consignments { philippine_date }
 import ./plans { Plan, PlanOptions, plan_for }
 import ./state { State, database }
 
@@ -17,13 +19,14 @@ pub fn add_routes(edit router: http.Router<Text>) {
 
 // The reply is encoded inside the read, where a long one lets other requests have their turns.
 fn show(caller: SignedIn<Text>, request: Request, options: PlanOptions) -> Response {
+  today = philippine_date(Clock.now())
   database.read(request, state => {
-    http.json_of(200, current_plan(state, access.viewer_for(caller), options))
+    http.json_of(200, current_plan(state, access.viewer_for(caller), options, today))
   })
 }
 
-pub fn current_plan(state: State, viewer: Viewer, options: PlanOptions) -> Plan {
-  plan_for(state.bulletin(), viewer.boxes(state), viewer.plans_booked(state), options)
+pub fn current_plan(state: State, viewer: Viewer, options: PlanOptions, today: Date) -> Plan {
+  plan_for(state.bulletin(), viewer.boxes(state), viewer.plans_booked(state), options, today)
 }
 
 data Approval is Json { plan: Text, options: Flat<PlanOptions> }

@@ -48,8 +48,12 @@ pub fn plan_for(
   boxes: [SavedBox],
   plans_booked: Int,
   options: PlanOptions,
+  today: Date,
 ) -> Plan {
-  claim every booking in result.book { bulletin.is_open(booking.consignment) }
+  claim every booking in result.book {
+    bulletin.is_open_and_not_overdue(booking.consignment, today)
+  }
+
   claim every booking in result.book {
     every hold in booking.boxes { is_loose_in(boxes, hold.box, hold.currency, ready: true) }
   }

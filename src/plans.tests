@@ -17,7 +17,12 @@ import ./state { State }
 import ./suggestions { follow_approved }
 
 // A ship's id is its position, and each entry of `limits` has the year that it begins.
-data World { limits: List<(Int, Limits)>, ships: List<Schedule>, boxes: List<SavedBox> }
+data World {
+  limits: List<(Int, Limits)>,
+  ships: List<Schedule>,
+  boxes: List<SavedBox>,
+  today: Date,
+}
 
 const pesos_per_dollar = 3
 
@@ -126,6 +131,8 @@ fn World.planned(self, options: PlanOptions) -> List<Piece> {
         continue
       }
 
+      if arrival < @today { continue }
+
       var trial = copy pieces
       for at in group { trial[at].ship = ship }
       started = ships_used(trial) - ships_used(before)
@@ -223,7 +230,7 @@ fn World.in_any_order(self, pieces: [Piece]) -> List<Text> {
 // Checks one plan against the model. It then books it, or follows the suggestion that it points to.
 fn World.play(edit self, edit state: State, edit tx: Tx, options: PlanOptions) {
   viewer = access.writer_for(tx)
-  plan = current_plan(state, viewer, options)
+  plan = current_plan(state, viewer, options, @today)
   expect Plan { ..plan, id: none } == @plan(options)
   expect (plan.id is none) == plan.book.is_empty()
 
@@ -265,7 +272,10 @@ test "a plan is what the ticket describes, and booking it saves just that" (seed
   var rng = random.new(seed)
   for _ in 0..3 {
     var world = draw_world(edit rng)
-    var state = world.state(), tx = saved_state.fake_tx("ana", Moment.epoch())
+
+    // It's the day's first or last millisecond in the Philippines.
+    now = world.today.start_of_day() + [-8h, 16h - 1ms][rng.below(2)]
+    var state = world.state(), tx = saved_state.fake_tx("ana", now)
     for _ in 0..5 { world.play(edit state, edit tx, draw_options(edit rng)) }
   }
 }
@@ -280,9 +290,9 @@ test "one more loose box that isn't ready changes nothing that a plan books" (se
     box = GiftBox { recipient: "Lola", currency: "USD", consignment: none, items, ready: false }
     fuller = World { ..world, boxes: world.boxes + [SavedBox { id: "an older box", box }] }
 
-    plan = current_plan(fuller.state(), viewer, options)
+    plan = current_plan(fuller.state(), viewer, options, world.today)
     expect Plan { ..plan, stay: plan.stay.filter(it => it.box != "an older box") }
-      == current_plan(world.state(), viewer, options)
+      == current_plan(world.state(), viewer, options, world.today)
   }
 }
 
@@ -311,7 +321,14 @@ fn draw_world(edit rng: Rng) -> World {
     }
   })
 
-  World { limits: years.map(year => (year, draw_limits(edit rng))), ships, boxes }
+  // Half of the worlds have no overdue ship. In the rest, one may be due today or yesterday.
+  today = if rng.below(2) == 0 {
+    Date { year: 2026, month: 1, day: 1 }
+  } else {
+    Date { ..draw_date(edit rng), day: 1 + rng.below(2) }
+  }
+
+  World { limits: years.map(year => (year, draw_limits(edit rng))), ships, boxes, today }
 }
 
 fn draw_date(edit rng: Rng) -> Date {

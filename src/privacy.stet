@@ -1,7 +1,7 @@
 // Proves that what a sender is told doesn't depend on anyone else's boxes. Nothing calls this code.
 // Each function runs one route's work on two states. Add one for each new route that reads boxes.
 import error
-import time { Year }
+import time { Date, Year }
 import server/http
 import ./access { Viewer }
 import ./booking
@@ -89,12 +89,13 @@ pub fn plan_is_private(
   other: State,
   viewer: Viewer,
   options: PlanOptions,
+  today: Date,
 ) -> ProofOnly<Bool> fails nothing {
   proved require look_alike(one, other, viewer)
   claim result
 
-  first = plan_routes.current_plan(one, viewer, options)
-  second = plan_routes.current_plan(other, viewer, options)
+  first = plan_routes.current_plan(one, viewer, options, today)
+  second = plan_routes.current_plan(other, viewer, options, today)
   proof own_boxes_are_the_same(one, other, viewer)
   proof_only(identical(first, second))
 }
@@ -105,13 +106,14 @@ pub fn booking_is_private(
   other: State,
   viewer: Viewer,
   options: PlanOptions,
+  today: Date,
   id: Str,
 ) -> ProofOnly<Bool> fails nothing {
   proved require look_alike(one, other, viewer)
   claim result
 
-  first = outcome(() => booking.approved_parts(one, viewer, options, id))
-  second = outcome(() => booking.approved_parts(other, viewer, options, id))
+  first = outcome(() => booking.approved_parts(one, viewer, options, today, id))
+  second = outcome(() => booking.approved_parts(other, viewer, options, today, id))
   proof own_boxes_are_the_same(one, other, viewer)
   proof_only(identical(first, second))
 }
