@@ -19,6 +19,7 @@
 13. A plan never books anything from a box that isn't ready, and booking a plan leaves that box untouched.
 14. A loose box that isn't ready uses none of my allowance.
 15. Names that differ only in case, extra spaces, invisible characters or curly quotes are one kind or set.
+16. A plan never books a ship whose arrival date has passed.
 
 ## Other rules
 - A sender is an account, and anyone may sign up. No route disables an account or changes a password. Nothing stops one person from having two, each with its own allowance and quota, or knows what they sent with another forwarder.
@@ -43,7 +44,7 @@
 - An open shipment waits if it exceeds the yearly value or the number of shipments, and an open shipment ahead of it in its sender's year is over any limit. It's still checked, but gets no suggestion, and `settle_first` names the consignment of the first such shipment. Following any suggestion for it gets 409 `out_of_date`. A shipment that exceeds only quantities doesn't wait.
 - Following a suggestion moves what's held from each box into a box with the same recipient and `ready`, on no consignment. A box that's held whole keeps its id. The sender books those later. A set that's held from several boxes stays in several, and may be booked a box at a time, with no warning.
 - If what should be held has changed since the sender saw the suggestion, or it has been followed already, following it gets 409 `out_of_date`. A sender who refills a box to just what it had gets the same suggestion, and may follow it again.
-- A plan may use any open consignment whose year has limits, even an overdue one, and values loose boxes at the current rates. What's already booked never moves.
+- A plan may use any open consignment whose year has limits and that isn't overdue, and values loose boxes at the current rates. What's already booked never moves. What's on an overdue ship still counts in the year of its estimate, and may have to be settled first.
 - In a plan, items take turns in the order that a suggestion keeps them, older boxes first on ties. Each piece goes on the earliest-arriving consignment where it fits, the older on ties. It doesn't search for the fullest possible plan.
 - Loose items with the same set name are one set, even across boxes. It all goes on one consignment, or all stays.
 - Something fits if, counting what's booked and planned so far, that shipment keeps to its quantity limits, and its whole year, later shipments included, keeps to the yearly value and the number of shipments.

@@ -73,7 +73,7 @@ pub fn plan_for(
   if first_unsettled(years) is some(consignment) { return Plan { settle_first: consignment } }
 
   items = loose_items(boxes)
-  (room, bookings) = room_in(bulletin, years, options)
+  (room, bookings) = room_in(bulletin, years, options, today)
   lines = items.map(it => it.line(bulletin))
   fates = fates_of(lines, ready_lots(items, lines), room, bulletin.latest_limits())
 
@@ -148,9 +148,14 @@ fn first_unsettled(years: [OpenYear]) -> Text? {
 }
 
 // Returns the room that a plan may use, and a booking with no boxes for each of its sailings.
-fn room_in(bulletin: Bulletin, years: [OpenYear], options: PlanOptions) -> (Room, List<Booking>) {
+fn room_in(
+  bulletin: Bulletin,
+  years: [OpenYear],
+  options: PlanOptions,
+  today: Date,
+) -> (Room, List<Booking>) {
   claim every booking in result.1 {
-    bulletin.is_open(booking.consignment) and booking.boxes.is_empty()
+    bulletin.is_open_and_not_overdue(booking.consignment, today) and booking.boxes.is_empty()
   }
 
   var allowances = Map<Int, Allowance>(), booked_on = Map<Text, List<Line>>()
@@ -162,6 +167,7 @@ fn room_in(bulletin: Bulletin, years: [OpenYear], options: PlanOptions) -> (Room
 
   var sailings = List<Sailing>(), bookings = List<Booking>()
   for (arrival, consignment) in bulletin.open_arrivals() {
+    if arrival < today { continue }
     if options.not_before is some(earliest) and arrival < earliest { continue }
     if not allowances.has(arrival.year) { continue }
 

@@ -1,6 +1,11 @@
 #!/usr/bin/env python3
 """Plans and books the largest loose boxes that the quota allows, through the built server."""
+from datetime import date
+
 from driver import MAX_BOXES, MAX_ITEMS, MAX_ITEMS_PER_BOX, PASSWORD, call, largest_box, start
+
+# The built server reads the real clock, and a plan uses no ship that's overdue.
+YEAR = date.today().year + 1
 
 
 def fill_quota(name, box_count):
@@ -16,7 +21,7 @@ def fill_quota(name, box_count):
 def set_limits(cora, quantity):
     kinds = [{"kind": str(number), "quantity": 1} for number in range(1_900)]
     limits = {"yearly_value": 10**9, "shipments_per_year": MAX_BOXES, "quantity_per_kind": quantity}
-    call(cora, "PUT", "/limits/2027", dict(limits, kinds=kinds))
+    call(cora, "PUT", f"/limits/{YEAR}", dict(limits, kinds=kinds))
 
 
 def plan_and_book(token, new_shipments, status=200):
@@ -57,7 +62,7 @@ try:
     cora = call(None, "POST", "/login", {"name": "cora", "password": PASSWORD})["token"]
     call(cora, "PUT", "/rates/XXX", {"pesos": 1_000})
     for _ in range(MAX_BOXES):
-        call(cora, "POST", "/consignments", {"name": "MV", "arrival": "2027-12-20"}, 201)
+        call(cora, "POST", "/consignments", {"name": "MV", "arrival": f"{YEAR}-12-20"}, 201)
     ana, ben = fill_quota("ana", MAX_BOXES), fill_quota("ben", MAX_ITEMS // MAX_ITEMS_PER_BOX)
 
     # Every item is tried on every ship.
@@ -83,7 +88,8 @@ try:
     server.kill()
     server.wait()
     server = start()
-    assert call(ana, "GET", "/allowance/2027")["used"] == {"shipments": 2, "value": MAX_ITEMS * 10_000}
+    used = call(ana, "GET", f"/allowance/{YEAR}")["used"]
+    assert used == {"shipments": 2, "value": MAX_ITEMS * 10_000}
     assert call(ana, "GET", "/plan") == {"id": None, "book": [], "stay": [], "settle_first": None}
 
     server.terminate()
