@@ -10,16 +10,9 @@ pub type Label = Text
 // Two labels name the same kind or set if they have the same key. It ignores case, invisible
 // characters, which spaces stand between the words, and whether a keyboard curled the quotes.
 pub fn name_key(label: Str) -> Text {
-  var plain = ""
-  for char in label.chars {
-    match char {
-      '‘' | '’' => plain.push('\'')
-      '“' | '”' => plain.push('"')
-      '\u{2800}' => plain.push(' ')  // Braille's blank isn't one of Unicode's spaces.
-      else => if not is_invisible(char) { plain.push_char(char) }
-    }
-  }
-
+  visible = unicode.split_where(label, is_invisible).join("")
+  straight = visible.replace("‘", "'").replace("’", "'").replace("“", `"`).replace("”", `"`)
+  plain = straight.replace("\u{2800}", " ")  // Braille's blank isn't one of Unicode's spaces.
   unicode.name_key(unicode.words(plain).join(" "))
 }
 
