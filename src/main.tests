@@ -14,6 +14,16 @@ import ./scenes {
 
 pub fn with_server(scene: fn()) { scenarios.run(main, settings: server_settings, scene) }
 
+// The access test below fails if a route that's for the specialist alone isn't listed here.
+pub const specialists_routes: List<Text> = [
+  "PUT /limits/:year",
+  "PUT /rates/:currency",
+  "POST /consignments",
+  "PATCH /consignments/:id",
+  "GET /consignments/:id/senders",
+  "GET /consignments/:id/senders/:sender",
+]
+
 fn set_up_customer(name: Str) -> Customer {
   cora = open_office()
   earlier = add_consignment(cora, "2027-02-01")
@@ -31,14 +41,7 @@ fn set_up_customer(name: Str) -> Customer {
   Customer {
     people: [sender],
     staff: [cora],
-    staff_only: [
-      "PUT /limits/:year",
-      "PUT /rates/:currency",
-      "POST /consignments",
-      "PATCH /consignments/:id",
-      "GET /consignments/:id/senders",
-      "GET /consignments/:id/senders/:sender",
-    ],
+    staff_only: specialists_routes,
     leavers: [(spare, spare.new_request("POST", "/logout", ""))],
   }
 }

@@ -1,7 +1,10 @@
 // Tests who is the specialist as the server is started with one name after another.
-import server/scenarios { TestClient, start }
-import ./main
+import server/members
+import server/saved_state
+import server/scenarios { TestClient, anonymous, power_loss, start }
+import ./main { specialists_routes }
 import ./scenes { add_consignment, log_in, sign_up }
+import ./state { database, specialist_role }
 
 with scenarios
 
@@ -36,4 +39,96 @@ test "a new specialist replaces the old one for good" {
       expect second.put("/rates/USD", `{"pesos":52}`).status() == 200
     }
   })
+}
+
+// Tries each of the specialist's routes, which have to agree.
+fn has_rights(client: TestClient) -> Bool {
+  allowed = specialists_routes.count(route => {
+    (method, pattern) = route.cut(' ')
+    path = (pattern else "").replace(":year", "2027").replace(":currency", "USD")
+    status = client.call(method, path, if method == "GET" { "" } else { "\{\}" }).status()
+    expect status is 200 | 400 | 403 | 404
+    status != 403
+  })
+
+  expect allowed == 0 or allowed == specialists_routes.size
+  allowed > 0
+}
+
+type Name = cora | dina | elsa | ana | missing
+type Password = usual | another | too_short
+data Restart { name: Name, password: Password, loses_power: Bool }
+
+test "after any restarts, only the specialist who was added last has any rights" (
+  restarts: [Restart; 4],
+) {
+  scenarios.run(main.main, settings: settings_for("cora"), () => {
+    var clients = Map.of_pairs([(Name.cora, log_in("cora")), (Name.ana, sign_up("ana"))])
+    var specialist = Name.cora
+    for restart in restarts {
+      name = if restart.name is :missing { "" } else { restart.name.name }
+      is_new = restart.name is not :missing and not clients.has(restart.name)
+      password = match restart.password {
+        :usual => "{name} password"
+        :another => if is_new { "{name} password" } else { "another password" }
+        :too_short => "short"
+      }
+
+      if restart.loses_power { power_loss() }
+      start(["SPECIALIST_NAME={name}", "SPECIALIST_PASSWORD={password}"])
+      if is_new and restart.password is not :too_short {
+        specialist = restart.name
+        clients[specialist] = log_in(name)
+      }
+
+      for who, client in clients {
+        expect has_rights(client) == (who == specialist)
+        expect has_rights(log_in(who.name)) == (who == specialist)
+      }
+    }
+  })
+}
+
+test "whatever fails as a specialist is added, there's exactly one" {
+  scenarios.run(main.main, settings: settings_for("cora"), () => {
+    cora = log_in("cora")
+    simulate(() => start(settings_for("dina")))
+
+    start(settings_for(""))
+    login = anonymous().post("/login", "name=dina&password=dina+password", :form)
+    is_added = login.status() == 200
+    expect has_rights(cora) == not is_added
+    if is_added { expect has_rights(log_in("dina")) }
+  })
+}
+
+// An earlier release added each specialist beside the others.
+fn main_after_two_specialists() -> u8 {
+  with saved_state.Store = database.open() {
+    members.add_admin_from_env("FIRST", "FIRST_PASSWORD", database, specialist_role)
+    members.add_admin_from_env("SECOND", "SECOND_PASSWORD", database, specialist_role)
+    database.close()
+  }
+
+  main.main()
+}
+
+test "two specialists from an earlier release keep their rights until a third is added" {
+  earlier: List<Text> = [
+    "FIRST=cora",
+    "FIRST_PASSWORD=cora password",
+    "SECOND=dina",
+    "SECOND_PASSWORD=dina password",
+  ]
+  scenarios.run(
+    () => main_after_two_specialists(),
+    settings: earlier + settings_for("dina"),
+    () => {
+      (cora, dina) = (log_in("cora"), log_in("dina"))
+      expect has_rights(cora) and has_rights(dina)
+
+      start(settings_for("elsa"))
+      expect not has_rights(cora) and not has_rights(dina) and has_rights(log_in("elsa"))
+    },
+  )
 }
