@@ -20,9 +20,11 @@
 14. A loose box that isn't ready uses none of my allowance.
 15. Names that differ only in case, extra spaces, invisible characters or curly quotes are one kind or set.
 16. A plan never books a ship whose arrival date has passed.
+17. Once a specialist is replaced, only the new one sets limits, rates and arrivals, or reads others' boxes.
 
 ## Other rules
 - A sender is an account, and anyone may sign up. No route disables an account or changes a password. Nothing stops one person from having two, each with its own allowance and quota, or knows what they sent with another forwarder.
+- A replaced specialist's account becomes an ordinary sender's, with the same password, sessions and boxes. If an earlier release left several specialists, they all keep their rights until another is added.
 - A box's `ready` has to be true or false, so null gets 400 too. Boxes that were saved before it existed are ready.
 - Shipments that have arrived get the allowance first, then those at sea, then those still open, and within each by arrival date and then by the consignment's age. So a box that can still be repacked is never cleared at the cost of one that can't.
 - A shipment that's over a limit still uses its whole value, and one shipment.

@@ -64,7 +64,7 @@ fn main() {
   http_config.validate(host)
   options = saved_state.Options { max_idempotency_keys_per_caller: max_keys_per_account }
   with saved_state.Store = database.open(options) {
-    members.add_admin_from_env("SPECIALIST_NAME", "SPECIALIST_PASSWORD", database, specialist_role)
+    accounts.appoint_specialist()
     cores.each(config.core_count(port), _ => {
       http.serve(
         host,

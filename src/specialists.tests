@@ -56,6 +56,8 @@ fn has_rights(client: TestClient) -> Bool {
 }
 
 type Name = cora | dina | elsa | ana | missing
+
+// `another` tries to change the password of an account that exists.
 type Password = usual | another | too_short
 data Restart { name: Name, password: Password, loses_power: Bool }
 
