@@ -1,5 +1,5 @@
 // The yearly value in these tests is 150,000 pesos, which is 3,000 dollars.
-import server/scenarios
+import server/scenarios { start }
 import ./main { with_server }
 import ./scenes {
   add_box, add_consignment, box_json, change_schedule, item, open_office, shipment, sign_up,
@@ -83,6 +83,48 @@ test "a shipment follows the exchange rate until it arrives" {
 
     change_schedule(cora, ship, `{"stage":"sailed"}`)
     expect shipment(ana, ship).json_at("value") == "60.00"
+  })
+}
+
+test "a ship that arrives again on the same date gets its rates back, even after a restart" {
+  with_server(() => {
+    (cora, ana) = (open_office(), sign_up("ana"))
+    (june, december) = (add_consignment(cora, "2027-06-15"), add_consignment(cora, "2027-12-20"))
+    _ = add_box(ana, june, [item("tv", 1, 2_000)])
+    change_schedule(cora, june, `{"stage":"arrived","arrival":"2027-06-15"}`)
+    _ = cora.put("/rates/USD", `{"pesos":55}`)
+    _ = add_box(ana, december, [item("fridge", 1, 900)])
+    change_schedule(cora, june, `{"stage":"sailed"}`)
+    expect shipment(ana, june).json_at("value") == "110000.00"
+
+    start([])
+    change_schedule(cora, june, `{"stage":"arrived","arrival":"2027-06-15"}`)
+    expect shipment(ana, june).json_at("value") == "100000.00"
+    expect shipment(ana, december).json_at("value") == "49500.00"
+    expect shipment(ana, december).json_at("within_limits") == "true"
+
+    change_schedule(cora, june, `{"stage":"sailed"}`)
+    change_schedule(cora, june, `{"stage":"arrived","arrival":"2027-06-20"}`)
+    expect shipment(ana, june).json_at("value") == "110000.00"
+    _ = cora.put("/rates/USD", `{"pesos":60}`)
+    expect shipment(ana, june).json_at("value") == "110000.00"
+  })
+}
+
+test "a currency that's new since a ship first arrived keeps the rate of its second arrival" {
+  with_server(() => {
+    (cora, ana) = (open_office(), sign_up("ana"))
+    june = add_consignment(cora, "2027-06-15")
+    _ = add_box(ana, june, [item("tv", 1, 2_000)])
+    change_schedule(cora, june, `{"stage":"arrived","arrival":"2027-06-15"}`)
+    change_schedule(cora, june, `{"stage":"open"}`)
+    _ = cora.put("/rates/USD", `{"pesos":55}`)
+    _ = cora.put("/rates/EUR", `{"pesos":60}`)
+    _ = ana.post("/boxes", box_json(june, [item("toy", 1, 10)]).replace("USD", "EUR"))
+
+    change_schedule(cora, june, `{"stage":"arrived","arrival":"2027-06-15"}`)
+    _ = cora.put("/rates/EUR", `{"pesos":70}`)
+    expect shipment(ana, june).json_at("value") == "100600.00"
   })
 }
 
