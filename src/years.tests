@@ -78,6 +78,9 @@ data Ledger {
   rate: Int = 3,
   voyages: [Voyage; 4],
   rates_on_arrival: [Int; 4] = [3; 4],
+
+  // Each time that a ship stopped being arrived, the ship and the date and rate that it had.
+  undone: List<(Int, time.Date, Int)> = [],
 }
 
 data Piece is Json { ship: Text, is_booked: Bool, currency: Text, ready: Bool, item: Item }
@@ -113,6 +116,11 @@ fn Piece.is_in_set_with(self, other: Piece) -> Bool {
 
 fn Ledger.limits_in(self, year: Int) -> Limits {
   if year == 2028 and @limits_for_2028 is some(own) { own } else { @limits }
+}
+
+fn Ledger.rate_on_arriving(self, ship: Int, arrival: time.Date) -> Int {
+  (_, date, rate) = @undone.last_where(it => it.0 == ship) else return @rate
+  if date == arrival { rate } else { @rate }
 }
 
 fn Ledger.pesos(self, ship: Int, cargo: [Piece]) -> Pesos {
@@ -252,7 +260,12 @@ fn Ledger.play(edit self, edit state: State, edit tx: Tx, event: Event) {
     :reschedule(ship, voyage) => {
       rates = state.rates.all().to_map()
       expect state.consignments.update("{ship}", it => it.reschedule(voyage.schedule(), rates))
-      if @voyages[ship].stage is not :arrived { @rates_on_arrival[ship] = @rate }
+      if @voyages[ship].stage is not :arrived {
+        @rates_on_arrival[ship] = @rate_on_arriving(ship, voyage.schedule().arrival)
+      } else if voyage.stage is not :arrived {
+        @undone.push((ship, @voyages[ship].schedule().arrival, @rates_on_arrival[ship]))
+      }
+
       @voyages[ship] = voyage
     }
     :set_rate(choice) => {
@@ -390,6 +403,20 @@ test "the same holds as the limits tighten step by step" (seed: u64) {
   }
 
   play_years(drawn, [Voyage { stage: :open, is_delayed: false, day: 0 }; 4], loosest, events)
+}
+
+// One ship goes back and forth between two dates, so it often arrives on one that it has had.
+test "the same holds as arrivals are undone and entered again" (seed: u64) {
+  var rng = random.new(seed)
+  drawn = [DrawnBox { ..draw_box(edit rng), ship: 0, in_dollars: true }]
+  var events = List<Event>()
+  for _ in 0..12 {
+    stage = [Stage.open, :sailed, :arrived, :arrived][rng.below(4)]
+    voyage = Voyage { stage, is_delayed: false, day: rng.below(2) }
+    events += [:set_rate(rng.below(4)), :reschedule(0, voyage)]
+  }
+
+  play_years(drawn, [draw_voyage(edit rng); 4], draw_limits(edit rng), events)
 }
 
 fn draw_box(edit rng: Rng) -> DrawnBox {
