@@ -36,8 +36,8 @@
 - Limits that list a kind twice are refused. If limits that were saved earlier now do, they're shown as entered, and the smaller quantity applies.
 - The year comes only from the arrival date that the specialist enters, which is the date in the Philippines. An overdue ship doesn't move by itself.
 - A request that takes a consignment to `arrived` from another stage has to give `arrival`, and the estimate's own date will do. Without it, it gets 400 `bad_request` with `field` set to `arrival`, and nothing changes. No other change needs a date.
-- A new consignment is open. The specialist may then set any stage, to undo a mistake. Reopening one lets its boxes change again, and leaving `arrived` drops the rates that it kept.
-- The specialist's current exchange rates apply until a consignment is marked as arrived. It then keeps the rates of that moment.
+- A new consignment is open. The specialist may then set any stage, to undo a mistake. Reopening one lets its boxes change again.
+- Correcting the date of a consignment that stays `arrived` never changes its rates, even back to the date of an arrival that was undone. If one request both undoes an arrival and changes the date, the date from before that request is the one that brings its rates back. Arrivals that were undone under an earlier release have no rates to get back.
 - A box's currency needs a rate, except PHP. Each piece is converted by itself and rounded up to the centavo, so splitting a box never changes a total.
 - A suggestion keeps items by priority, then the dearest first, then in the order they were declared. It may hold part of an item's quantity, unless the item is in a set. It doesn't search for the fullest possible load.
 - If the year's shipments are used up, a suggestion holds everything. Nothing then travels, so no shipment is counted.

@@ -37,7 +37,14 @@ pub fn Schedule.changed_by(self, change: ScheduleChange) -> Schedule {
   Schedule { name: change.name else @name, arrival, stage }
 }
 
-pub data Consignment { schedule: Schedule, rates_on_arrival: Map<Text, Rate>? = none }
+pub data Arrival { date: Date, rates: Map<Text, Rate> }
+
+// `last_undone` is what it had when it last stopped being arrived.
+pub data Consignment {
+  schedule: Schedule,
+  rates_on_arrival: Map<Text, Rate>? = none,
+  last_undone: Arrival? = none,
+}
 
 // The year isn't stored anywhere else, so a delay moves every shipment on board at once.
 pub fn Consignment.year(self) -> Int { @schedule.arrival.year }
@@ -54,14 +61,52 @@ pub fn Consignment.check_open(self) {
 pub fn Consignment.reschedule(edit self, schedule: Schedule, current_rates: Map<Text, Rate>) {
   claim @schedule == schedule
 
-  // It has rates of its own just while it has arrived, and they're those of the moment it did.
+  // It has rates of its own just while it has arrived, and they don't change meanwhile.
   claim (@rates_on_arrival is not none) == (schedule.stage is :arrived)
-  claim if @rates_on_arrival is some(kept) { kept == (old @rates_on_arrival else current_rates) }
+  claim if @rates_on_arrival is some(kept) {
+    kept == (old @rates_on_arrival else (old self).rates_to_keep(schedule.arrival, current_rates))
+  }
+
+  // It remembers the date and the rates that it had when it last stopped being arrived.
+  claim if old @rates_on_arrival is some(rates) and schedule.stage is not :arrived {
+    @last_undone is some(undone) and undone.date == old @schedule.arrival and undone.rates == rates
+  } else {
+    @last_undone == old @last_undone
+  }
+
+  if schedule.stage is not :arrived {
+    if @rates_on_arrival.take() is some(rates) {
+      @last_undone = Arrival { date: @schedule.arrival, rates }
+    }
+  } else if @rates_on_arrival is none {
+    @rates_on_arrival = @rates_to_keep(schedule.arrival, current_rates)
+  }
 
   @schedule = schedule
-  if schedule.stage is not :arrived {
-    @rates_on_arrival = none
-  } else if @rates_on_arrival is none {
-    @rates_on_arrival = current_rates
+}
+
+// Returns the rates that it keeps if it's now marked as arrived on this date.
+fn Consignment.rates_to_keep(self, arrival: Date, current: Map<Text, Rate>) -> Map<Text, Rate> {
+  claim if @last_undone is some(undone) and undone.date == arrival {
+    every currency: Text {
+      result.get(currency) == (undone.rates.get(currency) else current.get(currency))
+    }
+  } else {
+    result == current
   }
+
+  undone = @last_undone else return current
+  if undone.date != arrival { return current }
+
+  var rates = copy current
+  for currency, rate in undone.rates {
+    invariant every it: Text {
+      rates.get(it)
+        == if _rest.has(it) { current.get(it) } else { undone.rates.get(it) else current.get(it) }
+    }
+
+    rates[currency] = rate
+  }
+
+  rates
 }
