@@ -99,14 +99,7 @@ fn Consignment.rates_to_keep(self, arrival: Date, current: Map<Text, Rate>) -> M
   if undone.date != arrival { return current }
 
   var rates = copy current
-  for currency, rate in undone.rates {
-    invariant every it: Text {
-      rates.get(it)
-        == if _rest.has(it) { current.get(it) } else { undone.rates.get(it) else current.get(it) }
-    }
-
-    rates[currency] = rate
-  }
+  for currency, rate in undone.rates { rates[currency] = rate }
 
   rates
 }

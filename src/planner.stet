@@ -39,8 +39,10 @@ pub fn choose_cargo(lines: [Line], allowance: Allowance) -> List<Line> {
       load.add_set(lines, sets.get(lines[at].set) else panic("every line is in a group"))
     }
 
-    // A turn only adds to its own lines, so it spoils no earlier one.
+    // A turn takes nothing out.
     prove covers(load.cargo, before)
+
+    // It changes only its own lines, so it spoils no earlier turn.
     prove every i in 0..lines.size { go_together(lines, at, i) or load.cargo[i] == before[i] }
     prove every i in 0..lines.size {
       if sends_all_it_can(before, lines, allowance, i) {
