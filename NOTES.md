@@ -1,7 +1,7 @@
 # Notes
 
 ## Open questions
-- What should a plan do with a set that's partly in a loose box that isn't ready, and partly in one that is? The ticket plans the other boxes as usual, but booking just their part would split the set, against rule 11. So today the whole set stays with `not_ready`, even if it's too large, and keeps no room. The rest of the ready box is planned as usual.
+None.
 
 ## Rules that must always hold
 1. My boxes in one consignment count as one shipment, in exactly one year: the year it arrives.
@@ -24,7 +24,7 @@
 
 ## Other rules
 - A sender is an account, and anyone may sign up. No route disables an account or changes a password. Nothing stops one person from having two, each with its own allowance and quota, or knows what they sent with another forwarder.
-- A replaced specialist's account becomes an ordinary sender's, with the same password, sessions and boxes. If an earlier release left several specialists, they all keep their rights until another is added.
+- A replaced specialist's account becomes an ordinary sender's, with the same password, sessions and boxes.
 - A box's `ready` has to be true or false, so null gets 400 too. Boxes that were saved before it existed are ready.
 - Shipments that have arrived get the allowance first, then those at sea, then those still open, and within each by arrival date and then by the consignment's age. So a box that can still be repacked is never cleared at the cost of one that can't.
 - A shipment that's over a limit still uses its whole value, and one shipment.
@@ -48,7 +48,7 @@
 - If what should be held has changed since the sender saw the suggestion, or it has been followed already, following it gets 409 `out_of_date`. A sender who refills a box to just what it had gets the same suggestion, and may follow it again.
 - A plan may use any open consignment whose year has limits and that isn't overdue, and values loose boxes at the current rates. What's already booked never moves. What's on an overdue ship still counts in the year of its estimate, and may have to be settled first.
 - In a plan, items take turns in the order that a suggestion keeps them, older boxes first on ties. Each piece goes on the earliest-arriving consignment where it fits, the older on ties. It doesn't search for the fullest possible plan.
-- Loose items with the same set name are one set, even across boxes. It all goes on one consignment, or all stays.
+- Loose items with the same set name are one set, even across boxes. It all goes on one consignment, or all stays. If part of it is in a box that isn't ready, it stays whole, even if it's too large, and keeps no room.
 - Something fits if, counting what's booked and planned so far, that shipment keeps to its quantity limits, and its whole year, later shipments included, keeps to the yearly value and the number of shipments.
 - What stays is `not_ready` if it or part of its set is in a loose box that isn't ready. Anything else is `too_large` if one piece, or its whole set, exceeds the yearly value or a quantity limit by itself, under the limits of the latest year that has its own. Otherwise it's `no_room`, as it is when no limits are entered at all.
 - A plan's `settle_first` names the first open shipment that's over a limit, by year and then in that year's order, whatever the options are. A shipment in a year with no limits isn't over any.
