@@ -9,10 +9,10 @@ import server/two_worlds
 import ./limits { KindLimit, Limits }
 import ./scenes {
   add_box, add_consignment, add_loose_box, book_plan, box_json, change_schedule, follow, item,
-  log_in, open_office, server_settings, shipment, sign_up,
+  log_in, open_office, settings_for, shipment, sign_up,
 }
 
-pub fn with_server(scene: fn()) { scenarios.run(main, settings: server_settings, scene) }
+pub fn with_server(scene: fn()) { scenarios.run(main, settings: settings_for("cora"), scene) }
 
 // The access test below fails if a route that's for the specialist alone isn't listed here.
 pub const specialists_routes: List<Text> = [
@@ -153,7 +153,7 @@ test "of limits that were saved with both apostrophes, the smaller applies" with
 
       main()
     },
-    settings: server_settings,
+    settings: settings_for("cora"),
     () => {
       (cora, ana) = (log_in("cora"), sign_up("ana"))
       expect ana.get("/limits/2027").body == json.encode(limits)

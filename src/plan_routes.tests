@@ -8,29 +8,10 @@ import ./main { with_server }
 import ./plans { Booking, Stay }
 import ./scenes {
   add_box, add_consignment, add_loose_box, book_plan, change_schedule, follow, item, log_in,
-  open_office, set_clock, shipment, sign_up, usual_limits,
+  open_office, set_clock, shipment, sign_up, usual_limits, with_ships,
 }
 
 with scenarios
-
-data Ships { march: Text, june: Text, september: Text, december: Text, february: Text }
-
-// Runs a scene with the specialist, a sender and five open consignments, made out of order.
-fn with_ships(scene: fn(TestClient, TestClient, Ships)) {
-  with_server(() => {
-    set_clock("2027-01-08T04:00:00Z")
-    cora = open_office()
-    ships = Ships {
-      february: add_consignment(cora, "2028-02-15"),
-      june: add_consignment(cora, "2027-06-15"),
-      march: add_consignment(cora, "2027-03-15"),
-      december: add_consignment(cora, "2027-12-20"),
-      september: add_consignment(cora, "2027-09-15"),
-    }
-
-    scene(cora, sign_up("ana"), ships)
-  })
-}
 
 // Puts a plan in a few words, such as "03-15: 2 phone; no_room: 5 phone".
 fn outline(plan: Reply) -> Text {

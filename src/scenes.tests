@@ -4,12 +4,13 @@ import time
 import server/scenarios { Reply, TestClient, anonymous, as_user, checkpoint, move_clock }
 import ./boxes { GiftBox, Item, Priority, Quantity }
 import ./limits { Label }
+import ./main { with_server }
 import ./money { Amount }
 
-pub const server_settings: List<Text> = [
-  "SPECIALIST_NAME=cora",
-  "SPECIALIST_PASSWORD=cora password",
-]
+// An empty name adds no specialist. The password is the one that `log_in` sends.
+pub fn settings_for(name: Str) -> List<Text> {
+  ["SPECIALIST_NAME={name}", "SPECIALIST_PASSWORD={name} password"]
+}
 
 pub fn set_clock(timestamp: Str) {
   moment = time.parse(timestamp) else panic("it's a timestamp")
@@ -38,6 +39,25 @@ pub fn open_office() -> TestClient {
 pub fn add_consignment(specialist: TestClient, arrival: Str) -> Text {
   body = json.object().put("name", "MV Mabuhay").put("arrival", arrival).finish()
   specialist.post("/consignments", body).text_at("id")
+}
+
+pub data Ships { march: Text, june: Text, september: Text, december: Text, february: Text }
+
+// Runs a scene with the specialist, a sender and five open consignments, made out of order.
+pub fn with_ships(scene: fn(TestClient, TestClient, Ships)) {
+  with_server(() => {
+    set_clock("2027-01-08T04:00:00Z")
+    cora = open_office()
+    ships = Ships {
+      february: add_consignment(cora, "2028-02-15"),
+      june: add_consignment(cora, "2027-06-15"),
+      march: add_consignment(cora, "2027-03-15"),
+      december: add_consignment(cora, "2027-12-20"),
+      september: add_consignment(cora, "2027-09-15"),
+    }
+
+    scene(cora, sign_up("ana"), ships)
+  })
 }
 
 pub fn change_schedule(specialist: TestClient, consignment: Str, changes: Str) {

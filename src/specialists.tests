@@ -3,15 +3,10 @@ import server/members
 import server/saved_state
 import server/scenarios { TestClient, anonymous, power_loss, start }
 import ./main { specialists_routes }
-import ./scenes { add_consignment, log_in, sign_up }
+import ./scenes { add_consignment, log_in, settings_for, sign_up }
 import ./state { database, specialist_role }
 
 with scenarios
-
-// An empty name adds no specialist. The password is the one that `log_in` sends.
-fn settings_for(name: Str) -> List<Text> {
-  ["SPECIALIST_NAME={name}", "SPECIALIST_PASSWORD={name} password"]
-}
 
 fn expect_refused(client: TestClient, ship: Str) {
   expect client.put("/rates/USD", `{"pesos":1}`).status() == 403

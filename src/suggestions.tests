@@ -4,7 +4,7 @@ import server/scenarios { TestClient }
 import ./main { with_server }
 import ./scenes {
   add_box, add_consignment, change_schedule, follow, item, open_office, shipment, sign_up,
-  usual_limits,
+  usual_limits, with_ships,
 }
 
 with scenarios
@@ -206,37 +206,26 @@ test "whatever fails while a suggestion is followed, no item is lost or held twi
   })
 }
 
-// Returns open consignments for March, June and December of 2027.
-fn add_three_consignments(specialist: TestClient) -> (Text, Text, Text) {
-  (
-    add_consignment(specialist, "2027-03-15"),
-    add_consignment(specialist, "2027-06-15"),
-    add_consignment(specialist, "2027-12-20"),
-  )
-}
-
 test "December's medicine isn't held for March's phones, which can't all go" {
-  with_server(() => {
-    (cora, ana) = (open_office(), sign_up("ana"))
-    (march, _, december) = add_three_consignments(cora)
-    _ = add_box(ana, march, [item("phone", 30, 100)])
-    _ = add_box(ana, december, [item("medicine", 10, 20)])
+  with_ships((cora, ana, ships) => {
+    _ = add_box(ana, ships.march, [item("phone", 30, 100)])
+    _ = add_box(ana, ships.december, [item("medicine", 10, 20)])
 
-    waiting = shipment(ana, december)
+    waiting = shipment(ana, ships.december)
     expect waiting.json_at("within_limits") == "false"
     expect waiting.json_at("excesses") == `[{"limit":"value","declared":10000.00,"allowed":0.00}]`
     expect waiting.json_at("suggestion") == "null"
-    expect waiting.text_at("settle_first") == march
+    expect waiting.text_at("settle_first") == ships.march
 
-    senders = "/consignments/{december}/senders"
+    senders = "/consignments/{ships.december}/senders"
     expect cora.get("{senders}/{cora.get(senders).text_at("items.0.sender")}").body == waiting.body
 
-    first = shipment(ana, march)
+    first = shipment(ana, ships.march)
     expect first.json_at("settle_first") == "null"
     expect first.int_at("suggestion.hold.0.items.0.quantity") == 28
-    expect follow(ana, march, first.text_at("suggestion.id")).status() == 200
+    expect follow(ana, ships.march, first.text_at("suggestion.id")).status() == 200
 
-    after = shipment(ana, december)
+    after = shipment(ana, ships.december)
     expect after.json_at("within_limits") == "true"
     expect after.json_at("used_before") == `{"shipments":1,"value":10000.00}`
     expect after.json_at("suggestion") == "null" and after.json_at("settle_first") == "null"
@@ -244,51 +233,45 @@ test "December's medicine isn't held for March's phones, which can't all go" {
 }
 
 test "a shipment doesn't wait for one that has sailed, or for one in another year" {
-  with_server(() => {
-    (cora, ana) = (open_office(), sign_up("ana"))
-    (march, _, december) = add_three_consignments(cora)
-    _ = add_box(ana, march, [item("phone", 30, 100)])
-    _ = add_box(ana, december, [item("medicine", 10, 20)])
+  with_ships((cora, ana, ships) => {
+    _ = add_box(ana, ships.march, [item("phone", 30, 100)])
+    _ = add_box(ana, ships.december, [item("medicine", 10, 20)])
 
-    change_schedule(cora, december, `{"arrival":"2028-01-04"}`)
-    delayed = shipment(ana, december)
+    change_schedule(cora, ships.december, `{"arrival":"2028-01-04"}`)
+    delayed = shipment(ana, ships.december)
     expect delayed.json_at("within_limits") == "true"
     expect delayed.json_at("suggestion") == "null" and delayed.json_at("settle_first") == "null"
 
-    change_schedule(cora, december, `{"arrival":"2027-12-20"}`)
-    change_schedule(cora, march, `{"stage":"sailed"}`)
-    too_late = shipment(ana, december)
+    change_schedule(cora, ships.december, `{"arrival":"2027-12-20"}`)
+    change_schedule(cora, ships.march, `{"stage":"sailed"}`)
+    too_late = shipment(ana, ships.december)
     expect too_late.json_at("settle_first") == "null"
     expect too_late.json_at("suggestion.hold.0.items") == json.encode([item("medicine", 10, 20)])
   })
 }
 
 test "a shipment that exceeds only a quantity doesn't wait" {
-  with_server(() => {
-    (cora, ana) = (open_office(), sign_up("ana"))
-    (march, _, december) = add_three_consignments(cora)
-    _ = add_box(ana, march, [item("phone", 3, 100)])
-    _ = add_box(ana, december, [item("soap", 13, 1)])
+  with_ships((_, ana, ships) => {
+    _ = add_box(ana, ships.march, [item("phone", 3, 100)])
+    _ = add_box(ana, ships.december, [item("soap", 13, 1)])
 
-    reply = shipment(ana, december)
+    reply = shipment(ana, ships.december)
     expect reply.json_at("settle_first") == "null"
     expect reply.json_at("suggestion.hold.0.items") == json.encode([item("soap", 1, 1)])
   })
 }
 
 test "a shipment waits for each earlier one in turn, and then holds what still can't go" {
-  with_server(() => {
-    (cora, ana) = (open_office(), sign_up("ana"))
-    (march, june, december) = add_three_consignments(cora)
-    for ship in [march, june] { _ = add_box(ana, ship, [item("phone", 3, 100)]) }
-    _ = add_box(ana, december, [item("tv", 1, 2_900)])
+  with_ships((_, ana, ships) => {
+    for ship in [ships.march, ships.june] { _ = add_box(ana, ship, [item("phone", 3, 100)]) }
+    _ = add_box(ana, ships.december, [item("tv", 1, 2_900)])
 
-    for ship in [march, june] {
-      expect shipment(ana, december).text_at("settle_first") == ship
+    for ship in [ships.march, ships.june] {
+      expect shipment(ana, ships.december).text_at("settle_first") == ship
       expect follow(ana, ship, shipment(ana, ship).text_at("suggestion.id")).status() == 200
     }
 
-    reply = shipment(ana, december)
+    reply = shipment(ana, ships.december)
     expect reply.json_at("settle_first") == "null"
     expect reply.json_at("excesses.0.allowed") == "130000.00"
     expect reply.json_at("suggestion.hold.0.items") == json.encode([item("tv", 1, 2_900)])
@@ -296,41 +279,38 @@ test "a shipment waits for each earlier one in turn, and then holds what still c
 }
 
 test "a suggestion can't be followed once its shipment waits" {
-  with_server(() => {
-    (cora, ana) = (open_office(), sign_up("ana"))
-    (march, _, december) = add_three_consignments(cora)
-    _ = add_box(ana, march, [item("phone", 2, 100)])
-    tv = add_box(ana, december, [item("tv", 1, 2_900)])
-    noted = shipment(ana, december)
+  with_ships((_, ana, ships) => {
+    _ = add_box(ana, ships.march, [item("phone", 2, 100)])
+    tv = add_box(ana, ships.december, [item("tv", 1, 2_900)])
+    noted = shipment(ana, ships.december)
     expect noted.json_at("suggestion.hold.0.items") == json.encode([item("tv", 1, 2_900)])
 
-    _ = add_box(ana, march, [item("phone", 1, 100)])
+    _ = add_box(ana, ships.march, [item("phone", 1, 100)])
     boxes = ana.get("/boxes").body
-    refusal = follow(ana, december, noted.text_at("suggestion.id"))
+    refusal = follow(ana, ships.december, noted.text_at("suggestion.id"))
     expect refusal.status() == 409 and refusal.text_at("error") == "out_of_date"
-    expect ana.get("/boxes/{tv}").text_at("consignment") == december
+    expect ana.get("/boxes/{tv}").text_at("consignment") == ships.december
     expect ana.get("/boxes").body == boxes
   })
 }
 
 test "a shipment that's one too many waits for an earlier one that may be held whole" {
-  with_server(() => {
-    (cora, ana) = (open_office(), sign_up("ana"))
+  with_ships((cora, ana, ships) => {
     _ = cora.put("/limits/2027", usual_limits.replace(`_year":3`, `_year":1`))
-    (march, _, december) = add_three_consignments(cora)
     trio = [item("phone", 3, 100, set: "trio")]
-    _ = add_box(ana, march, trio)
-    _ = add_box(ana, december, [item("soap", 1, 1)])
+    _ = add_box(ana, ships.march, trio)
+    _ = add_box(ana, ships.december, [item("soap", 1, 1)])
 
-    waiting = shipment(ana, december)
+    waiting = shipment(ana, ships.december)
     expect waiting.json_at("excesses") == `[{"limit":"shipments"}]`
-    expect waiting.json_at("suggestion") == "null" and waiting.text_at("settle_first") == march
+    expect waiting.json_at("suggestion") == "null"
+      and waiting.text_at("settle_first") == ships.march
 
-    first = shipment(ana, march)
+    first = shipment(ana, ships.march)
     expect first.json_at("suggestion.hold.0.items") == json.encode(trio)
-    expect follow(ana, march, first.text_at("suggestion.id")).status() == 200
+    expect follow(ana, ships.march, first.text_at("suggestion.id")).status() == 200
 
-    after = shipment(ana, december)
+    after = shipment(ana, ships.december)
     expect after.json_at("within_limits") == "true"
     expect after.json_at("used_before") == `{"shipments":0,"value":0.00}`
   })
