@@ -2,6 +2,7 @@ import server/scenarios { kill, start }
 import ./main { with_server }
 import ./scenes {
   add_box, add_consignment, box_json, change_schedule, follow, item, open_office, shipment, sign_up,
+  book_by_hand,
 }
 
 with scenarios
@@ -25,11 +26,12 @@ test "a declaration that can't be valued or booked is refused" {
   with_server(() => {
     (cora, ana) = (open_office(), sign_up("ana"))
     ship = add_consignment(cora, "2027-12-20")
-    good = box_json(ship, [item("soap", 2, 7.5)])
+    soap = [item("soap", 2, 7.5)]
+    good = box_json(ship, soap)
     id = ana.post("/boxes", good).text_at("id")
     mistakes = [
-      good.replace("USD", "XYZ"),
-      good.replace(ship, "unknown"),
+      box_json(ship, soap, currency: "XYZ"),
+      box_json("unknown", soap),
       good.replace("7.500", "0"),
       good.replace("7.500", "7.5001"),
       good.replace("7.500", "500000000.001"),
@@ -78,7 +80,7 @@ test "a box is ready until its sender says otherwise" {
     expect ana.get(path).json_at("ready") == "false"
     expect ana.get("/boxes").json_at("items.0.ready") == "false"
 
-    expect ana.patch(path, json.object().put("consignment", march).finish()).status() == 200
+    book_by_hand(ana, posted.text_at("id"), march)
     sender = cora.get("/consignments/{march}/senders").text_at("items.0.sender")
     expect shipment(ana, march).json_at("boxes.0.ready") == "false"
     expect cora.get("/consignments/{march}/senders/{sender}").json_at("boxes.0.ready") == "false"
@@ -93,7 +95,7 @@ test "ready has to be true or false" {
   with_server(() => {
     (cora, ana) = (open_office(), sign_up("ana"))
     ship = add_consignment(cora, "2027-03-15")
-    good = box_json(ship, [item("ham", 2, 20)]).replace(`"items"`, `"ready":false,"items"`)
+    good = box_json(ship, [item("ham", 2, 20)], ready: false)
     path = "/boxes/{ana.post("/boxes", good).text_at("id")}"
     for value in [`"no"`, `"true"`, `""`, "0", "1", "null"] {
       posted = ana.post("/boxes", good.replace("false", value))
@@ -119,11 +121,12 @@ test "a sender whom a suggestion took over the quota can still book what was hel
     items = List.filled_by(200, at => item("{at}", if at == 0 { 13 } else { 1 }, 1))
     sent = "/boxes/{add_box(ana, ship, items)}"
     followed = follow(ana, ship, shipment(ana, ship).text_at("suggestion.id"))
-    held = "/boxes/{followed.text_at("held_boxes.0")}"
+    held = followed.text_at("held_boxes.0")
 
-    expect ana.patch(held, json.object().put("consignment", later).finish()).status() == 200
+    book_by_hand(ana, held, later)
     expect ana.patch(sent, `{"consignment":null}`).status() == 200
-    expect ana.patch(held, box_json(later, items[..2])).text_at("error") == "too_many_items"
+    expect ana.patch("/boxes/{held}", box_json(later, items[..2])).text_at("error")
+      == "too_many_items"
     expect ana.post("/boxes", box_json(later, items[..1])).text_at("error") == "too_many_items"
   })
 }

@@ -2,13 +2,13 @@
 import json
 import tasks
 import server/scenarios { Reply, TestClient }
-import ./box_routes { BoxView, view }
-import ./boxes { GiftBox, Item }
+import ./boxes { Item }
 import ./main { with_server }
 import ./plans { Booking, Stay }
 import ./scenes {
   add_box, add_consignment, add_loose_box, book_plan, change_schedule, follow, item, log_in,
-  open_office, set_clock, shipment, sign_up, usual_limits, with_ships,
+  open_office, set_clock, shipment, sign_up, usual_limits, with_ships, book_by_hand, boxes_of,
+  quantities, stored,
 }
 
 with scenarios
@@ -28,21 +28,6 @@ fn booked_ids(reply: Reply) -> List<Text> { json.decode<List<Text>>(reply.json_a
 
 fn is_out_of_date(reply: Reply) -> Bool {
   reply.status() == 409 and reply.text_at("error") == "out_of_date"
-}
-
-// Returns the sender's boxes, oldest first.
-fn boxes_of(sender: TestClient) -> List<BoxView> {
-  json.decode<List<BoxView>>(sender.get("/boxes").json_at("items")).reversed()
-}
-
-fn stored(id: Str, consignment: Text?, items: [Item], ready: Bool = true) -> BoxView {
-  view(id, GiftBox {
-    recipient: "Lola Nena",
-    currency: "USD",
-    consignment,
-    items: copy items,
-    ready,
-  })
 }
 
 const empty_plan = `{"id":null,"book":[],"stay":[],"settle_first":null}`
@@ -315,7 +300,7 @@ test "a ship is overdue from midnight in the Philippines, and can then only be b
     expect is_out_of_date(book_plan(ana, noted.text_at("id")))
     expect outline(ana.get("/plan")) == "03-15: 1 soap"
 
-    expect ana.patch("/boxes/{box}", json.object().put("consignment", due).finish()).status() == 200
+    book_by_hand(ana, box, due)
     expect ana.get("/allowance/2027").json_at("used") == `{"shipments":1,"value":50.00}`
 
     _ = add_box(ana, due, [item("phone", 3, 100)])
@@ -411,7 +396,7 @@ test "a plan isn't out of date if the box that isn't ready would have stayed any
 test "a box that isn't ready can be booked by hand, and what's held from it isn't ready either" {
   with_ships((_, ana, ships) => {
     box = add_loose_box(ana, [item("phone", 3, 100)], ready: false)
-    _ = ana.patch("/boxes/{box}", json.object().put("consignment", ships.december).finish())
+    book_by_hand(ana, box, ships.december)
     checked = shipment(ana, ships.december)
     expect checked.json_at("value") == "15000.00"
     expect checked.json_at("suggestion.hold.0.items") == json.encode([item("phone", 1, 100)])
@@ -454,7 +439,7 @@ test "the loose rest of a set neither waits for nor joins a part that was booked
   with_ships((_, ana, ships) => {
     box = add_loose_box(ana, [item("monitor", 1, 400, set: "pc")], ready: false)
     _ = add_loose_box(ana, [item("computer", 1, 900, set: "pc")])
-    _ = ana.patch("/boxes/{box}", json.object().put("consignment", ships.december).finish())
+    book_by_hand(ana, box, ships.december)
     expect outline(ana.get("/plan")) == "03-15: 1 computer"
   })
 }
@@ -477,11 +462,6 @@ test "a box that's marked as not ready while a plan is booked was booked first, 
       ]
     }
   })
-}
-
-// The quantity of the first item in each of the sender's boxes, oldest first.
-fn quantities(sender: TestClient) -> List<Int> {
-  boxes_of(sender).map(it => Int(it.declared.value.items[0].quantity))
 }
 
 test "booking twice while a ship sails books the plan once, or not at all" {

@@ -1,7 +1,8 @@
 // Steps for the tests that run the real server on a simulated network, disk and clock.
-import json
+import json { Json }
 import time
 import server/scenarios { Reply, TestClient, anonymous, as_user, checkpoint, move_clock }
+import ./box_routes { BoxView, view }
 import ./boxes { GiftBox, Item, Priority, Quantity }
 import ./limits { Label }
 import ./main { with_server }
@@ -74,29 +75,51 @@ pub fn item(
   Item { description: "Some {kind}", kind, quantity, unit_value: dollars, priority, set }
 }
 
-pub fn box_json(consignment: Str, items: [Item]) -> Text {
-  json.object()
-    .put("recipient", "Lola Nena")
-    .put("currency", "USD")
-    .put("consignment", consignment)
-    .put("items", copy items)
-    .finish()
+// Unlike a GiftBox, this may be invalid. A field that's none is left out of the JSON.
+data Declaration is Json {
+  recipient: Text,
+  currency: Text,
+  consignment: Text?,
+  items: List<Item>,
+  ready: Bool?,
 }
 
-pub fn add_box(sender: TestClient, consignment: Str, items: [Item]) -> Text {
-  sender.post("/boxes", box_json(consignment, items)).text_at("id")
+pub fn box_json(
+  consignment: Text?,
+  items: [Item],
+  ready: Bool? = none,
+  currency: Str = "USD",
+  recipient: Str = "Lola Nena",
+) -> Text {
+  json.encode(Declaration { recipient, currency, consignment, items: copy items, ready })
+}
+
+pub fn add_box(sender: TestClient, consignment: Str, items: [Item], currency: Str = "USD") -> Text {
+  sender.post("/boxes", box_json(consignment, items, currency: currency)).text_at("id")
 }
 
 pub fn add_loose_box(sender: TestClient, items: [Item], ready: Bool = true) -> Text {
-  box = GiftBox {
-    recipient: "Lola Nena",
-    currency: "USD",
-    consignment: none,
-    items: copy items,
-    ready,
-  }
+  sender.post("/boxes", box_json(none, items, ready)).text_at("id")
+}
 
-  sender.post("/boxes", json.encode(box)).text_at("id")
+pub fn book_by_hand(sender: TestClient, box: Str, consignment: Str) {
+  body = json.object().put("consignment", consignment).finish()
+  expect sender.patch("/boxes/{box}", body).status() == 200
+}
+
+// Returns the sender's boxes, oldest first.
+pub fn boxes_of(sender: TestClient) -> List<BoxView> {
+  json.decode<List<BoxView>>(sender.get("/boxes").json_at("items")).reversed()
+}
+
+// Returns a box as `boxes_of` should show it.
+pub fn stored(id: Str, consignment: Text?, items: [Item], ready: Bool = true) -> BoxView {
+  view(id, json.decode<GiftBox>(box_json(consignment, items, ready)))
+}
+
+// Returns the quantity of the first item in each of the sender's boxes, oldest first.
+pub fn quantities(sender: TestClient) -> List<Int> {
+  boxes_of(sender).map(it => Int(it.declared.value.items[0].quantity))
 }
 
 pub fn shipment(sender: TestClient, consignment: Str) -> Reply {

@@ -2,8 +2,7 @@
 import server/scenarios { start }
 import ./main { with_server }
 import ./scenes {
-  add_box, add_consignment, box_json, change_schedule, item, open_office, shipment, sign_up,
-  usual_limits,
+  add_box, add_consignment, change_schedule, item, open_office, shipment, sign_up, usual_limits,
 }
 
 with scenarios
@@ -13,7 +12,7 @@ test "one sender's boxes in a consignment are one shipment, whatever their curre
     (cora, ana, ben) = (open_office(), sign_up("ana"), sign_up("ben"))
     ship = add_consignment(cora, "2027-12-20")
     for kind in ["phone", "PHONE", " Phone "] { _ = add_box(ana, ship, [item(kind, 1, 100)]) }
-    _ = ana.post("/boxes", box_json(ship, [item("soap", 2, 30.25)]).replace("USD", "PHP"))
+    _ = add_box(ana, ship, [item("soap", 2, 30.25)], currency: "PHP")
     expect shipment(ben, ship).status() == 404
     _ = add_box(ben, ship, [item("phone", 2, 100)])
 
@@ -120,7 +119,7 @@ test "a currency that's new since a ship first arrived keeps the rate of its sec
     change_schedule(cora, june, `{"stage":"open"}`)
     _ = cora.put("/rates/USD", `{"pesos":55}`)
     _ = cora.put("/rates/EUR", `{"pesos":60}`)
-    _ = ana.post("/boxes", box_json(june, [item("toy", 1, 10)]).replace("USD", "EUR"))
+    _ = add_box(ana, june, [item("toy", 1, 10)], currency: "EUR")
 
     change_schedule(cora, june, `{"stage":"arrived","arrival":"2027-06-15"}`)
     _ = cora.put("/rates/EUR", `{"pesos":70}`)

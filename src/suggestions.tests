@@ -4,7 +4,7 @@ import server/scenarios { TestClient }
 import ./main { with_server }
 import ./scenes {
   add_box, add_consignment, change_schedule, follow, item, open_office, shipment, sign_up,
-  usual_limits, with_ships,
+  usual_limits, with_ships, book_by_hand, quantities,
 }
 
 with scenarios
@@ -90,12 +90,6 @@ test "a shipment that has sailed is shown as over, with nothing to hold" {
   })
 }
 
-// The quantity of the first item in each of the sender's boxes, newest first.
-fn quantities(sender: TestClient) -> List<Int> {
-  page = sender.get("/boxes")
-  List.filled_by(page.int_at("items.size"), at => page.int_at("items.{at}.items.0.quantity"))
-}
-
 test "held items wait in a box of their own, as declared, for a later consignment" {
   with_server(() => {
     (cora, ana) = (open_office(), sign_up("ana"))
@@ -110,10 +104,7 @@ test "held items wait in a box of their own, as declared, for a later consignmen
     expect after.json_at("boxes.0.items")
       == json.encode([item("phone", 2, 999.995), item("soap", 2, 1)])
 
-    booking = json.object().put("consignment", later).finish()
-    for at in 0..2 {
-      _ = ana.patch("/boxes/{held.text_at("held_boxes.{at}")}", booking)
-    }
+    for at in 0..2 { book_by_hand(ana, held.text_at("held_boxes.{at}"), later) }
 
     next = shipment(ana, later)
     expect next.json_at("boxes.0.items") == json.encode([item("tv", 1, 1_500, :low)])
@@ -165,10 +156,10 @@ test "a request that's sent again holds nothing more, even if the shipment is ov
     // The new suggestion is also to hold one watch from that box.
     _ = cora.put("/rates/USD", `{"pesos":51}`)
     expect follow(ana, ship, first).status() == 409
-    expect quantities(ana) == [1, 6]
+    expect quantities(ana) == [6, 1]
 
     expect follow(ana, ship, shipment(ana, ship).text_at("suggestion.id")).status() == 200
-    expect quantities(ana) == [1, 1, 5]
+    expect quantities(ana) == [5, 1, 1]
   })
 }
 
@@ -188,7 +179,7 @@ test "following twice while the ship sails holds the items once, or not at all" 
     )
 
     expect (first, second) is (200, 409) | (409, 200) | (409, 409)
-    if first == second { expect quantities(ana) == [3] } else { expect quantities(ana) == [1, 2] }
+    if first == second { expect quantities(ana) == [3] } else { expect quantities(ana) == [2, 1] }
   })
 }
 
@@ -199,10 +190,10 @@ test "whatever fails while a suggestion is followed, no item is lost or held twi
     _ = add_box(ana, ship, [item("phone", 3, 100)])
     suggestion = shipment(ana, ship).text_at("suggestion.id")
     reply = simulate(() => follow(ana, ship, suggestion))
-    expect quantities(ana) == [1, 2] or (reply.end is not :status(200) and quantities(ana) == [3])
+    expect quantities(ana) == [2, 1] or (reply.end is not :status(200) and quantities(ana) == [3])
 
     _ = follow(ana, ship, suggestion)
-    expect quantities(ana) == [1, 2]
+    expect quantities(ana) == [2, 1]
   })
 }
 
