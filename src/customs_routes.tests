@@ -1,13 +1,13 @@
 import server/scenarios
 import ./main { with_server }
-import ./scenes { open_office, sign_up, usual_limits }
+import ./scenes { open_office, sign_up, limits_json }
 
 with scenarios
 
 test "limits stay in force until a later year has its own" {
   with_server(() => {
     (cora, ana) = (open_office(), sign_up("ana"))
-    expect cora.put("/limits/2029", usual_limits.replace("150000", "200000")).status() == 200
+    expect cora.put("/limits/2029", limits_json(yearly_value: 200_000)).status() == 200
 
     expect ana.get("/limits/2026").text_at("error") == "no_limits"
     expect ana.get("/limits/2027").json_at("yearly_value") == "150000.00"
@@ -19,19 +19,19 @@ test "limits stay in force until a later year has its own" {
 test "limits that make no sense are refused, and so are a sender's" {
   with_server(() => {
     cora = open_office()
-    twice = usual_limits.replace("[", `[{"kind":" phone","quantity":9},`)
-    for bad in [twice, usual_limits.replace("150000", "-1"), usual_limits.replace("Phone", " ")] {
+    twice = limits_json(kinds: [(" phone", 9), ("Phone", 2)])
+    for bad in [twice, limits_json(yearly_value: -1), limits_json(kinds: [(" ", 2)])] {
       expect cora.put("/limits/2027", bad).status() == 400
     }
 
-    expect sign_up("ana").put("/limits/2027", usual_limits).status() == 403
+    expect sign_up("ana").put("/limits/2027", limits_json()).status() == 403
   })
 }
 
 test "a kind can't be listed with both apostrophes" {
   with_server(() => {
-    toys = `[{"kind":"child's toy","quantity":5},{"kind":"child’s toy","quantity":3},`
-    expect open_office().put("/limits/2027", usual_limits.replace("[", toys)).status() == 400
+    toys = limits_json(kinds: [("child's toy", 5), ("child’s toy", 3), ("Phone", 2)])
+    expect open_office().put("/limits/2027", toys).status() == 400
   })
 }
 

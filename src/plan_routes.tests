@@ -7,7 +7,7 @@ import ./main { with_server }
 import ./plans { Booking, Stay }
 import ./scenes {
   add_box, add_consignment, add_loose_box, book_plan, change_schedule, follow, item, log_in,
-  open_office, set_clock, shipment, sign_up, usual_limits, with_ships, book_by_hand, boxes_of,
+  open_office, set_clock, shipment, sign_up, limits_json, with_ships, book_by_hand, boxes_of,
   quantities, stored,
 }
 
@@ -175,11 +175,11 @@ test "the reason goes by the latest limits, and there may be none" {
     _ = add_loose_box(ana, [item("piano", 1, 3_001), item("phone", 1, 100)])
     expect outline(ana.get("/plan")) == "no_room: 1 piano; no_room: 1 phone"
 
-    _ = cora.put("/limits/2028", usual_limits)
+    _ = cora.put("/limits/2028", limits_json())
     expect outline(ana.get("/plan")) == "too_large: 1 piano; no_room: 1 phone"
 
-    no_phones = usual_limits.replace("150000", "150050").replace(`"quantity":2`, `"quantity":0`)
-    _ = cora.put("/limits/2040", no_phones.replace(`_year":3`, `_year":0`))
+    no_phones = limits_json(yearly_value: 150_050, shipments_per_year: 0, kinds: [("Phone", 0)])
+    _ = cora.put("/limits/2040", no_phones)
     expect outline(ana.get("/plan")) == "no_room: 1 piano; too_large: 1 phone"
   })
 }
@@ -271,7 +271,7 @@ test "a plan is out of date just when it would book differently" {
 
 test "a plan doesn't use an overdue ship until it has a new date" {
   with_ships((cora, ana, ships) => {
-    _ = cora.put("/limits/2026", usual_limits)
+    _ = cora.put("/limits/2026", limits_json())
     overdue = add_consignment(cora, "2026-12-20")
     _ = add_box(ana, ships.march, [item("fridge", 1, 2_900)])
     _ = add_loose_box(ana, [item("tv", 1, 2_900), item("soap", 1, 1)])

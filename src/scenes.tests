@@ -27,12 +27,26 @@ pub fn log_in(name: Str) -> TestClient {
     .with_login(anonymous().post("/login", "name={name}&password={name}+password", :form))
 }
 
-pub const usual_limits = `{"yearly_value":150000,"shipments_per_year":3,"quantity_per_kind":12,"kinds":[{"kind":"Phone","quantity":2}]}`
+data ListedKind is Json { kind: Text, quantity: Int }
+
+// The defaults are the usual limits. The types are loose, so that a test can send invalid ones.
+pub fn limits_json(
+  yearly_value: Int = 150_000,
+  shipments_per_year: Int = 3,
+  kinds: List<(Text, Int)> = [("Phone", 2)],
+) -> Text {
+  json.object()
+    .put("yearly_value", yearly_value)
+    .put("shipments_per_year", shipments_per_year)
+    .put("quantity_per_kind", 12)
+    .put("kinds", kinds.map(((kind, quantity)) => ListedKind { kind, quantity }))
+    .finish()
+}
 
 // Logs the specialist in, and enters the usual limits from 2027 on, and 50 pesos to the dollar.
 pub fn open_office() -> TestClient {
   cora = log_in("cora")
-  expect cora.put("/limits/2027", usual_limits).status() == 200
+  expect cora.put("/limits/2027", limits_json()).status() == 200
   expect cora.put("/rates/USD", `{"pesos":50}`).status() == 200
   cora
 }

@@ -2,7 +2,7 @@
 import server/scenarios { start }
 import ./main { with_server }
 import ./scenes {
-  add_box, add_consignment, change_schedule, item, open_office, shipment, sign_up, usual_limits,
+  add_box, add_consignment, change_schedule, item, open_office, shipment, sign_up, limits_json,
 }
 
 with scenarios
@@ -40,7 +40,7 @@ test "the fourth shipment of a year is over, until an earlier one is unbooked" {
 test "a delay moves a shipment into the next year, and under that year's limits" {
   with_server(() => {
     (cora, ana) = (open_office(), sign_up("ana"))
-    _ = cora.put("/limits/2028", usual_limits.replace("150000", "120000"))
+    _ = cora.put("/limits/2028", limits_json(yearly_value: 120_000))
     ships = ["2027-06-01", "2027-12-31", "2028-03-01"].map(day => add_consignment(cora, day))
     for ship in ships { _ = add_box(ana, ship, [item("laptop", 1, 2_000)]) }
     expect shipment(ana, ships[1]).json_at("excesses.0.allowed") == "50000.00"

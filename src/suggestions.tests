@@ -4,7 +4,7 @@ import server/scenarios { TestClient }
 import ./main { with_server }
 import ./scenes {
   add_box, add_consignment, change_schedule, follow, item, open_office, shipment, sign_up,
-  usual_limits, with_ships, book_by_hand, quantities,
+  limits_json, with_ships, book_by_hand, quantities,
 }
 
 with scenarios
@@ -287,7 +287,7 @@ test "a suggestion can't be followed once its shipment waits" {
 
 test "a shipment that's one too many waits for an earlier one that may be held whole" {
   with_ships((cora, ana, ships) => {
-    _ = cora.put("/limits/2027", usual_limits.replace(`_year":3`, `_year":1`))
+    _ = cora.put("/limits/2027", limits_json(shipments_per_year: 1))
     trio = [item("phone", 3, 100, set: "trio")]
     _ = add_box(ana, ships.march, trio)
     _ = add_box(ana, ships.december, [item("soap", 1, 1)])
