@@ -1,7 +1,8 @@
 // What's left of a sender's allowance, and whether one shipment is within it.
 import json { Json }
 import ./boxes { Priority }
-import ./limits { Count, Limits, YearlyValue, is_smallest_listed, name_key }
+import ./labels { name_key }
+import ./limits { Count, Limits, YearlyValue, is_smallest_listed }
 import ./money { Pesos, UnitPesos }
 
 pub type Pieces = Int where 0 <= it <= 10_000

@@ -1,7 +1,7 @@
 // A box, as its sender declares it.
 import json { Json }
 import unicode
-import ./limits { Label, name_key }
+import ./labels { Label, name_key }
 import ./money { Amount, Currency, Foreign }
 
 pub type Description = Text

@@ -2,7 +2,7 @@
 import error
 import json { Json }
 import time { Date }
-import ./limits { Label }
+import ./labels { Label }
 import ./money { Rate }
 
 // Boxes can be added, changed and taken out only while their consignment is open.

@@ -11,7 +11,8 @@ import ./allowance { Allowance, Line, Pieces, Usage, value_of }
 import ./boxes { Item, SavedBox }
 import ./bulletin { Bulletin }
 import ./cargo_rules { go_together }
-import ./limits { Limits, name_key }
+import ./labels { name_key }
+import ./limits { Limits }
 import ./money { Currency, Pesos }
 import ./placing { place }
 import ./planner { Lot, lots_of }

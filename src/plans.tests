@@ -8,7 +8,8 @@ import ./access
 import ./booking { book_approved }
 import ./boxes { GiftBox, Priority }
 import ./consignments { Consignment, Schedule, Stage }
-import ./limits { KindLimit, Label }
+import ./labels { Label }
+import ./limits { KindLimit }
 import ./money { Currency, Foreign }
 import ./plan_routes { current_plan }
 import ./scenes { item }

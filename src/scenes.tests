@@ -4,7 +4,7 @@ import time
 import server/scenarios { Reply, TestClient, anonymous, as_user, checkpoint, move_clock }
 import ./box_routes { BoxView, view }
 import ./boxes { GiftBox, Item, Priority, Quantity }
-import ./limits { Label }
+import ./labels { Label }
 import ./main { with_server }
 import ./money { Amount }
 

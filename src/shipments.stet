@@ -7,7 +7,8 @@ import ./allowance { Allowance, Line, Usage, centavos_in, is_within, is_within_y
 import ./boxes { Item, SavedBox, booked_on }
 import ./bulletin { Bulletin }
 import ./consignments { Consignment }
-import ./limits { Limits, name_key }
+import ./labels { name_key }
+import ./limits { Limits }
 import ./money { Rate, to_pesos }
 
 // All of one sender's boxes in one consignment.

@@ -1,6 +1,7 @@
 import random { Rng }
 import unicode
-import ./limits { KindLimit, Label }
+import ./labels { Label, name_key }
+import ./limits { KindLimit }
 import ./scenes { item }
 
 // Every character that has a Unicode property.

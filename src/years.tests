@@ -9,7 +9,8 @@ import server/saved_state { Tx }
 import ./access
 import ./boxes { GiftBox, Item, Priority }
 import ./consignments { Consignment, Schedule, Stage }
-import ./limits { KindLimit, Label, Limits }
+import ./labels { Label }
+import ./limits { KindLimit, Limits }
 import ./money { Currency, Foreign, Millionths, Pesos }
 import ./scenes { item }
 import ./shipment_routes { shipment_view, year_view }
