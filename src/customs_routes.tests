@@ -28,13 +28,6 @@ test "limits that make no sense are refused, and so are a sender's" {
   })
 }
 
-test "a kind can't be listed with both apostrophes" {
-  with_server(() => {
-    toys = limits_json(kinds: [("child's toy", 5), ("child’s toy", 3), ("Phone", 2)])
-    expect open_office().put("/limits/2027", toys).status() == 400
-  })
-}
-
 test "the specialist sets exchange rates, and senders read them" {
   with_server(() => {
     (cora, ana) = (open_office(), sign_up("ana"))

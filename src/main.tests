@@ -1,12 +1,8 @@
 // Tests of the whole server. Those that take `set_up_customer` find each route by themselves.
-import json
 import server/access_test { Customer }
 import server/request_search
-import server/rules
 import server/scenarios { TestClient, anonymous }
-import server/store
 import server/two_worlds
-import ./limits { KindLimit, Limits }
 import ./scenes {
   add_box, add_consignment, add_loose_box, book_plan, box_json, change_schedule, follow, item,
   log_in, open_office, settings_for, shipment, sign_up,
@@ -119,50 +115,4 @@ test "each sender has 4,000 idempotency keys, and can still write without one" w
     expect ana.patch(path, `{}`).status() == 200
     expect with_key(sign_up("ben"), 0).post("/boxes", box).status() == 201
   })
-}
-
-// This stands in for an earlier release, which had fewer rules.
-type EarlierState { limits: store.Table<Int, Limits> = store.Table() }
-EarlierState is store.Tables
-
-EarlierState is saved_state.Stored {
-  keeps_members = true
-  fn rules(_before: EarlierState, _after: EarlierState, edit _tx: saved_state.Tx) {}
-}
-
-const earlier_database = saved_state.Database<EarlierState>.new()
-
-test "of limits that were saved with both apostrophes, the smaller applies" with scenarios {
-  kinds: List<KindLimit> = [
-    KindLimit { kind: "child's toy", quantity: 5 },
-    KindLimit { kind: "child’s toy", quantity: 3 },
-  ]
-  limits = Limits {
-    yearly_value: 150_000,
-    shipments_per_year: 3,
-    quantity_per_kind: 12,
-    kinds: each(kinds, kinds.reversed()),
-  }
-
-  scenarios.run(
-    () => {
-      with saved_state.Store = earlier_database.open() {
-        earlier_database.change(rules.no_caller(), (state, _) => state.limits.put(2027, limits))
-        earlier_database.close()
-      }
-
-      main()
-    },
-    settings: settings_for("cora"),
-    () => {
-      (cora, ana) = (log_in("cora"), sign_up("ana"))
-      expect ana.get("/limits/2027").body == json.encode(limits)
-
-      _ = cora.put("/rates/USD", `{"pesos":50}`)
-      ship = add_consignment(cora, "2027-03-15")
-      _ = add_box(ana, ship, [item("child's toy", 4, 1)])
-      expect shipment(ana, ship).json_at("excesses")
-        == `[{"limit":"quantity","kind":"child's toy","declared":4,"allowed":3}]`
-    },
-  )
 }

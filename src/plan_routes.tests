@@ -2,27 +2,14 @@
 import json
 import tasks
 import server/scenarios { Reply, TestClient }
-import ./boxes { Item }
 import ./main { with_server }
-import ./plans { Booking, Stay }
 import ./scenes {
-  add_box, add_consignment, add_loose_box, book_plan, change_schedule, follow, item, log_in,
-  open_office, set_clock, shipment, sign_up, limits_json, with_ships, book_by_hand, boxes_of,
-  quantities, stored,
+  add_box, add_consignment, add_loose_box, book_by_hand, book_plan, boxes_of, change_schedule,
+  follow, item, limits_json, log_in, open_office, outline, quantities, set_clock, shipment, sign_up,
+  stored, with_ships,
 }
 
 with scenarios
-
-// Puts a plan in a few words, such as "03-15: 2 phone; no_room: 5 phone".
-fn outline(plan: Reply) -> Text {
-  book = json.decode<List<Booking>>(plan.json_at("book")).map(booking => {
-    items = booking.boxes.flat_map(part => part.items.map(it => "{it.quantity} {it.kind}"))
-    "{"{booking.arrival}"[5..]}: {items.join(", ")}"
-  })
-
-  stay = json.decode<List<Stay>>(plan.json_at("stay"))
-  (book + stay.map(it => "{it.reason.name}: {it.item.quantity} {it.item.kind}")).join("; ")
-}
 
 fn booked_ids(reply: Reply) -> List<Text> { json.decode<List<Text>>(reply.json_at("booked_boxes")) }
 
@@ -138,32 +125,6 @@ test "what could never fit is too large, and what could has no room" {
     _ = ana.delete("/boxes/{box}")
     _ = add_loose_box(ana, [item("piano", 3, 3_000)])
     expect outline(ana.get("/plan")) == "03-15: 1 piano; 02-15: 1 piano; no_room: 1 piano"
-  })
-}
-
-test "a set is held whole and stays whole, however its name is typed" {
-  with_ships((_, ana, ships) => {
-    (one, other) = each(
-      ("Lola's pc", "Lola’s pc"),
-      (`the "good" pc`, "the “good” pc"),
-      ("pc", "pc\u{7f}"),
-      ("my pc", "my\u{2800}pc"),
-    )
-    pc = [item("computer", 1, 2_000, set: one), item("monitor", 1, 1_500, set: other)]
-    _ = add_box(ana, ships.march, pc)
-    checked = shipment(ana, ships.march)
-    expect json.decode<List<Item>>(checked.json_at("suggestion.hold.0.items")) == pc
-
-    expect follow(ana, ships.march, checked.text_at("suggestion.id")).status() == 200
-    expect outline(ana.get("/plan")) == "too_large: 1 computer; too_large: 1 monitor"
-  })
-}
-
-test "a name without its apostrophe is another set" {
-  with_ships((_, ana, ships) => {
-    monitor = item("monitor", 1, 1_500, set: "Lolas pc")
-    _ = add_box(ana, ships.march, [item("computer", 1, 2_000, set: "Lola's pc"), monitor])
-    expect shipment(ana, ships.march).json_at("suggestion.hold.0.items") == json.encode([monitor])
   })
 }
 

@@ -7,6 +7,7 @@ import ./boxes { GiftBox, Item, Priority, Quantity }
 import ./labels { Label }
 import ./main { with_server }
 import ./money { Amount }
+import ./plans { Booking, Stay }
 
 // An empty name adds no specialist. The password is the one that `log_in` sends.
 pub fn settings_for(name: Str) -> List<Text> {
@@ -138,6 +139,17 @@ pub fn quantities(sender: TestClient) -> List<Int> {
 
 pub fn shipment(sender: TestClient, consignment: Str) -> Reply {
   sender.get("/consignments/{consignment}/shipment")
+}
+
+// Puts a plan in a few words, such as "03-15: 2 phone; no_room: 5 phone".
+pub fn outline(plan: Reply) -> Text {
+  book = json.decode<List<Booking>>(plan.json_at("book")).map(booking => {
+    items = booking.boxes.flat_map(part => part.items.map(it => "{it.quantity} {it.kind}"))
+    "{"{booking.arrival}"[5..]}: {items.join(", ")}"
+  })
+
+  stay = json.decode<List<Stay>>(plan.json_at("stay"))
+  (book + stay.map(it => "{it.reason.name}: {it.item.quantity} {it.item.kind}")).join("; ")
 }
 
 // `options` are more fields for the body, each with a comma before it.

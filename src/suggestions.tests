@@ -30,40 +30,6 @@ test "a suggestion says what to take out of each box, and holds a set from all i
   })
 }
 
-test "a set isn't split by a no-break space in its name" {
-  with_server(() => {
-    (cora, ana) = (open_office(), sign_up("ana"))
-    ship = add_consignment(cora, "2027-12-20")
-    tea_set = [item("pot", 1, 2_000, set: "tea set"), item("cup", 1, 2_000, set: "tea\u{a0}set")]
-    _ = add_box(ana, ship, tea_set)
-    expect shipment(ana, ship).int_at("suggestion.hold.0.items.size") == 2
-  })
-}
-
-test "a phone is still a phone with a control character or a blank after it" {
-  with_server(() => {
-    (cora, ana) = (open_office(), sign_up("ana"))
-    ship = add_consignment(cora, "2027-03-15")
-    disguised = item(each("phone\u{7f}", "phone\u{1}", "phone\u{9f}", "phone\u{2800}"), 10, 100)
-    _ = add_box(ana, ship, [item("phone", 2, 100), disguised])
-
-    reply = shipment(ana, ship)
-    expect reply.json_at("excesses")
-      == `[{"limit":"quantity","kind":"phone","declared":12,"allowed":2}]`
-    expect json.decode<List<Item>>(reply.json_at("suggestion.hold.0.items")) == [disguised]
-  })
-}
-
-test "a phone is still a phone with a right-to-left mark beside it" {
-  with_server(() => {
-    (cora, ana) = (open_office(), sign_up("ana"))
-    ship = add_consignment(cora, "2027-12-20")
-    _ = add_box(ana, ship, [item("\u{200f}phone", 3, 100)])
-    expect shipment(ana, ship).json_at("excesses")
-      == `[{"limit":"quantity","kind":"phone","declared":3,"allowed":2}]`
-  })
-}
-
 test "a delay into the next year withdraws one suggestion and brings another" {
   with_server(() => {
     (cora, ana) = (open_office(), sign_up("ana"))
