@@ -1,5 +1,5 @@
-// Compares plans with a slow model that's written from the ticket's words, and then books them. The
-// model does its own counting, and has to share none of it with the code.
+// Compares plans with a slow model that's written from the words of README.md and NOTES.md, and
+// then books them. The model does its own counting, and has to share none of it with the code.
 import error
 import random { Rng }
 import server/private_rows { Private }
@@ -154,7 +154,7 @@ fn items_of(pieces: [Piece]) -> List<Item> {
     .map(same => Item { ..same[0].item, quantity: same.size })
 }
 
-// Returns the plan that the ticket describes, without its id.
+// Returns the plan that the rules call for, without its id.
 fn World.plan(self, options: PlanOptions) -> Plan {
   if @first_over() is some(ship) { return Plan { settle_first: "{ship}" } }
 
@@ -269,7 +269,7 @@ fn World.expect_boxes_as_shown(self, plan: Plan, ids: [Text], after: [SavedBox])
   expect after.size == untouched.size + ids.size + rests.size
 }
 
-test "a plan is what the ticket describes, and booking it saves just that" (seed: u64) {
+test "a plan is what the slow model gives, and booking it saves just that" (seed: u64) {
   var rng = random.new(seed)
   for _ in 0..3 {
     var world = draw_world(edit rng)

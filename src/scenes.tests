@@ -157,6 +157,14 @@ pub fn book_plan(sender: TestClient, id: Str, options: Str = "") -> Reply {
   sender.post("/plan/book", `{"plan":` + json.quote(id) + options + `}`)
 }
 
+pub fn booked_ids(reply: Reply) -> List<Text> {
+  json.decode<List<Text>>(reply.json_at("booked_boxes"))
+}
+
+pub fn is_out_of_date(reply: Reply) -> Bool {
+  reply.status() == 409 and reply.text_at("error") == "out_of_date"
+}
+
 pub fn follow(sender: TestClient, consignment: Str, suggestion: Str) -> Reply {
   body = json.object().put("suggestion", suggestion).finish()
   sender.post("/consignments/{consignment}/shipment/hold", body)
