@@ -3,7 +3,7 @@ import tasks
 import server/scenarios
 import ./scenes {
   add_box, add_loose_box, book_plan, booked_ids, boxes_of, change_schedule, is_out_of_date, item,
-  quantities, stored, with_ships,
+  outline, quantities, stored, with_ships,
 }
 
 with scenarios
@@ -29,6 +29,19 @@ test "a plan is out of date just when it would book differently" {
       stored(box, ships.march, [item("soap", 1, 1)]),
       stored(piano, none, [item("piano", 1, 9_000)]),
     ]
+  })
+}
+
+test "a plan still books after its ship is delayed into another year" {
+  with_ships((cora, ana, ships) => {
+    _ = add_loose_box(ana, [item("ham", 2, 20)])
+    noted = ana.get("/plan?not_before=2027-12-01")
+    expect outline(noted) == "12-20: 2 ham"
+
+    change_schedule(cora, ships.december, `{"arrival":"2028-01-10"}`)
+    expect book_plan(ana, noted.text_at("id"), `,"not_before":"2027-12-01"`).status() == 200
+    expect ana.get("/allowance/2027").json_at("used") == `{"shipments":0,"value":0.00}`
+    expect ana.get("/allowance/2028").json_at("used") == `{"shipments":1,"value":2000.00}`
   })
 }
 

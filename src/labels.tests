@@ -10,8 +10,8 @@ import ./boxes { Item }
 import ./limits { KindLimit, Limits }
 import ./main { with_server }
 import ./scenes {
-  add_box, add_consignment, follow, item, limits_json, log_in, open_office, outline, settings_for,
-  shipment, sign_up, with_ships,
+  add_box, add_consignment, box_json, follow, item, limits_json, log_in, open_office, outline,
+  settings_for, shipment, sign_up, with_ships,
 }
 import ./shipments { line_for }
 
@@ -183,6 +183,30 @@ test "a name without its apostrophe is another set" with scenarios {
     monitor = item("monitor", 1, 1_500, set: "Lolas pc")
     _ = add_box(ana, ships.march, [item("computer", 1, 2_000, set: "Lola's pc"), monitor])
     expect shipment(ana, ships.march).json_at("suggestion.hold.0.items") == json.encode([monitor])
+  })
+}
+
+test "two sets with the same name are one, even for different recipients" with scenarios {
+  with_ships((_, ana, ships) => {
+    plates = [item("plate", 8, 5, set: "dinner set")]
+    lolas = ana.post("/boxes", box_json(ships.march, plates, recipient: "Lola")).text_at("id")
+    titas = ana.post("/boxes", box_json(ships.march, plates, recipient: "Tita")).text_at("id")
+    checked = shipment(ana, ships.march)
+    expect checked.json_at("excesses")
+      == `[{"limit":"quantity","kind":"plate","declared":16,"allowed":12}]`
+    for at in 0..2 {
+      expect checked.json_at("suggestion.hold.{at}.items") == json.encode(plates)
+    }
+
+    expect follow(ana, ships.march, checked.text_at("suggestion.id")).status() == 200
+    expect outline(ana.get("/plan")) == "too_large: 8 plate; too_large: 8 plate"
+
+    renamed = box_json(none, [item("plate", 8, 5, set: "Tita's set")], recipient: "Tita")
+    expect ana.patch("/boxes/{titas}", renamed).status() == 200
+    plan = ana.get("/plan")
+    expect outline(plan) == "03-15: 8 plate; 06-15: 8 plate"
+    expect plan.text_at("book.0.boxes.0.box") == lolas
+    expect plan.text_at("book.1.boxes.0.box") == titas
   })
 }
 

@@ -185,6 +185,19 @@ test "a bad option is named, and a sender with no boxes has an empty plan" {
   })
 }
 
+test "a misspelled option is ignored in a query, and refused in a body" {
+  with_ships((_, ana, _) => {
+    _ = add_loose_box(ana, [item("soap", 1, 1)])
+    expect outline(ana.get("/plan?new_shipments=0")) == "no_room: 1 soap"
+    plan = ana.get("/plan?new_shipment=0")
+    expect outline(plan) == "03-15: 1 soap"
+
+    refusal = book_plan(ana, plan.text_at("id"), `,"new_shipment":0`)
+    expect refusal.status() == 400 and refusal.text_at("error") == "unknown_name"
+    expect book_plan(ana, plan.text_at("id")).status() == 200
+  })
+}
+
 test "held boxes are planned, and a plan is out of date once its ship sails" {
   with_ships((cora, ana, ships) => {
     _ = add_box(ana, ships.december, [item("phone", 3, 100)])

@@ -2,7 +2,8 @@
 import server/scenarios { start }
 import ./main { with_server }
 import ./scenes {
-  add_box, add_consignment, change_schedule, item, open_office, shipment, sign_up, limits_json,
+  add_box, add_consignment, change_schedule, item, limits_json, open_office, shipment, sign_up,
+  with_ships,
 }
 
 with scenarios
@@ -107,6 +108,22 @@ test "a ship that arrives again on the same date gets its rates back, even after
     expect shipment(ana, june).json_at("value") == "110000.00"
     _ = cora.put("/rates/USD", `{"pesos":60}`)
     expect shipment(ana, june).json_at("value") == "110000.00"
+  })
+}
+
+test "only the date that a ship had while arrived brings its rates back, and not by a correction" {
+  with_ships((cora, ana, ships) => {
+    _ = add_box(ana, ships.june, [item("tv", 1, 2_000)])
+    change_schedule(cora, ships.june, `{"stage":"arrived","arrival":"2027-06-15"}`)
+    _ = cora.put("/rates/USD", `{"pesos":55}`)
+    change_schedule(cora, ships.june, `{"stage":"sailed","arrival":"2027-06-20"}`)
+    change_schedule(cora, ships.june, `{"stage":"arrived","arrival":"2027-06-15"}`)
+    expect shipment(ana, ships.june).json_at("value") == "100000.00"
+
+    change_schedule(cora, ships.june, `{"stage":"sailed"}`)
+    change_schedule(cora, ships.june, `{"stage":"arrived","arrival":"2027-06-16"}`)
+    change_schedule(cora, ships.june, `{"arrival":"2027-06-15"}`)
+    expect shipment(ana, ships.june).json_at("value") == "110000.00"
   })
 }
 

@@ -3,7 +3,10 @@ import server/members
 import server/saved_state
 import server/scenarios { TestClient, anonymous, power_loss, start }
 import ./main { specialists_routes }
-import ./scenes { add_consignment, log_in, settings_for, sign_up }
+import ./scenes {
+  add_box, add_consignment, boxes_of, item, log_in, settings_for, shipment, sign_up, stored,
+  with_ships,
+}
 import ./state { database, specialist_role }
 
 with scenarios
@@ -33,6 +36,19 @@ test "a new specialist replaces the old one for good" {
       for other in [first, log_in("customs1"), ana, log_in("ana")] { expect_refused(other, ship) }
       expect second.put("/rates/USD", `{"pesos":52}`).status() == 200
     }
+  })
+}
+
+test "a former specialist is a sender, who reaches just their own boxes" {
+  with_ships((cora, ana, ships) => {
+    toy = [item("toy", 1, 10)]
+    (coras, anas) = (add_box(cora, ships.march, toy), add_box(ana, ships.march, toy))
+
+    start(settings_for("dina"))
+    expect boxes_of(cora) == [stored(coras, ships.march, toy)]
+    expect shipment(cora, ships.march).json_at("value") == "500.00"
+    expect cora.get("/boxes/{anas}").status() == 404
+    expect cora.get("/consignments/{ships.march}/senders").status() == 403
   })
 }
 

@@ -3,8 +3,8 @@ import tasks
 import server/scenarios { TestClient }
 import ./main { with_server }
 import ./scenes {
-  add_box, add_consignment, change_schedule, follow, item, open_office, shipment, sign_up,
-  limits_json, with_ships, book_by_hand, quantities,
+  add_box, add_consignment, book_by_hand, change_schedule, follow, item, limits_json, open_office,
+  outline, quantities, shipment, sign_up, with_ships,
 }
 
 with scenarios
@@ -53,6 +53,23 @@ test "a shipment that has sailed is shown as over, with nothing to hold" {
 
     reply = shipment(ana, ship)
     expect reply.json_at("within_limits") == "false" and reply.json_at("suggestion") == "null"
+  })
+}
+
+test "a suggestion leaves no margin for a rate that rises at sea" {
+  with_ships((cora, ana, ships) => {
+    _ = add_box(ana, ships.march, [item("laptop", 4, 1_000)])
+    _ = follow(ana, ships.march, shipment(ana, ships.march).text_at("suggestion.id"))
+    followed = shipment(ana, ships.march)
+    expect followed.json_at("value") == "150000.00" and followed.json_at("within_limits") == "true"
+
+    change_schedule(cora, ships.march, `{"stage":"sailed"}`)
+    _ = cora.put("/rates/USD", `{"pesos":50.01}`)
+    at_sea = shipment(ana, ships.march)
+    expect at_sea.json_at("excesses")
+      == `[{"limit":"value","declared":150030.00,"allowed":150000.00}]`
+    expect at_sea.json_at("suggestion") == "null" and at_sea.json_at("settle_first") == "null"
+    expect outline(ana.get("/plan")) == "02-15: 1 laptop"
   })
 }
 
