@@ -7,7 +7,7 @@ import server/saved_state { Tx }
 import ./access
 import ./booking { book_approved }
 import ./boxes { GiftBox, Priority }
-import ./consignments { Consignment, Schedule, Stage }
+import ./consignments { Schedule, Stage, consignment_with }
 import ./labels { Label }
 import ./limits { KindLimit }
 import ./money { Currency, Foreign }
@@ -203,9 +203,7 @@ fn World.state(self) -> State {
   state.rates.put("USD", pesos_per_dollar)
   for (year, limits) in @limits { state.limits.put(year, limits) }
   for ship, schedule in @ships {
-    var consignment = Consignment { schedule }
-    consignment.reschedule(schedule, state.rates.all().to_map())
-    state.consignments.put("{ship}", consignment)
+    state.consignments.put("{ship}", consignment_with(schedule, state.rates.all().to_map()))
   }
 
   // Anabel's id begins with Ana's, and her boxes mustn't count.

@@ -8,7 +8,7 @@ import server/private_rows { Private }
 import server/saved_state { Tx }
 import ./access
 import ./boxes { GiftBox, Item, Priority }
-import ./consignments { Consignment, Schedule, Stage }
+import ./consignments { Schedule, Stage, consignment_with }
 import ./labels { Label }
 import ./limits { KindLimit, Limits }
 import ./money { Currency, Foreign, Millionths, Pesos }
@@ -290,8 +290,7 @@ fn Ledger.state_with(self, drawn: [DrawnBox]) -> State {
   state.limits.put(2027, @limits)
   state.rates.put("USD", Millionths(@rate))
   for ship, voyage in @voyages {
-    var consignment = Consignment { schedule: voyage.schedule() }
-    consignment.reschedule(voyage.schedule(), state.rates.all().to_map())
+    consignment = consignment_with(voyage.schedule(), state.rates.all().to_map())
     state.consignments.put("{ship}", consignment)
   }
 
