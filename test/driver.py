@@ -11,11 +11,30 @@ MAX_ITEMS_PER_BOX = 200
 PASSWORD = "a long password"
 
 
-def start():
-    env = dict(os.environ, SPECIALIST_NAME="cora", SPECIALIST_PASSWORD=PASSWORD)
-    server = subprocess.Popen([os.environ["PROGRAM"]], env=env, stdout=subprocess.PIPE)
-    assert server.stdout.readline(), "the server didn't start"
-    return server
+class Server:
+    """Runs the server for the length of a `with` block, and checks that it then stops cleanly."""
+
+    def __enter__(self):
+        self.start()
+        return self
+
+    def __exit__(self, failure, *_):
+        try:
+            if failure is None:
+                self.process.terminate()
+                assert self.process.wait(30) == 0
+        finally:
+            self.process.kill()
+
+    def start(self):
+        env = dict(os.environ, SPECIALIST_NAME="cora", SPECIALIST_PASSWORD=PASSWORD)
+        self.process = subprocess.Popen([os.environ["PROGRAM"]], env=env, stdout=subprocess.PIPE)
+        assert self.process.stdout.readline(), "the server didn't start"
+
+    def kill_and_restart(self):
+        self.process.kill()
+        self.process.wait()
+        self.start()
 
 
 def call(token, method, path, body=None, status=200):

@@ -1,6 +1,6 @@
 #!/usr/bin/env python3
 """Runs the largest declarations that the limits allow through the built server, and kills it."""
-from driver import MAX_BOXES, MAX_ITEMS, MAX_ITEMS_PER_BOX, PASSWORD, call, largest_box, start
+from driver import MAX_BOXES, MAX_ITEMS, MAX_ITEMS_PER_BOX, PASSWORD, Server, call, largest_box
 
 SENDERS_PER_PAGE = 50
 
@@ -100,8 +100,7 @@ def list_a_crowded_ship(cora):
     assert [sender["name"] for sender in senders_on(cora, ship)] == names
 
 
-server = start()
-try:
+with Server() as server:
     cora = call(None, "POST", "/login", {"name": "cora", "password": PASSWORD})["token"]
     kinds = [{"kind": str(number), "quantity": 1} for number in range(1_900)]
     limits = {"yearly_value": 10**9, "shipments_per_year": 3, "quantity_per_kind": 9_999}
@@ -113,9 +112,7 @@ try:
         fill_and_follow(cora, ship, "ben", MAX_BOXES, "too_many_boxes"),
     ]
 
-    server.kill()
-    server.wait()
-    server = start()
+    server.kill_and_restart()
     for token, value in senders:
         shipment = call(token, "GET", f"/consignments/{ship}/shipment")
         assert shipment["within_limits"] and shipment["value"] == value
@@ -123,8 +120,3 @@ try:
     follow_and_rebook(cora)
     wait_at_the_end_of_a_long_year(cora)
     list_a_crowded_ship(cora)
-
-    server.terminate()
-    assert server.wait(30) == 0
-finally:
-    server.kill()

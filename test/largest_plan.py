@@ -2,7 +2,7 @@
 """Plans and books the largest loose boxes that the quota allows, through the built server."""
 from datetime import date
 
-from driver import MAX_BOXES, MAX_ITEMS, MAX_ITEMS_PER_BOX, PASSWORD, call, largest_box, start
+from driver import MAX_BOXES, MAX_ITEMS, MAX_ITEMS_PER_BOX, PASSWORD, Server, call, largest_box
 
 # The built server reads the real clock, and a plan uses no ship that's overdue.
 YEAR = date.today().year + 1
@@ -57,8 +57,7 @@ def book_in_halves(token, box_count, refusal):
     assert len(plan_and_book(token, 1)[1]["booked_boxes"]) == box_count
 
 
-server = start()
-try:
+with Server() as server:
     cora = call(None, "POST", "/login", {"name": "cora", "password": PASSWORD})["token"]
     call(cora, "PUT", "/rates/XXX", {"pesos": 1_000})
     for _ in range(MAX_BOXES):
@@ -85,14 +84,7 @@ try:
     book_in_halves(ana, MAX_BOXES, "too_many_boxes")
     book_in_halves(ben, MAX_ITEMS // MAX_ITEMS_PER_BOX, "too_many_items")
 
-    server.kill()
-    server.wait()
-    server = start()
+    server.kill_and_restart()
     used = call(ana, "GET", f"/allowance/{YEAR}")["used"]
     assert used == {"shipments": 2, "value": MAX_ITEMS * 10_000}
     assert call(ana, "GET", "/plan") == {"id": None, "book": [], "stay": [], "settle_first": None}
-
-    server.terminate()
-    assert server.wait(30) == 0
-finally:
-    server.kill()
