@@ -161,7 +161,7 @@ fn parts_of(take plan: Plan, boxes: [SavedBox]) -> List<BoxPart> {
 fn booked_parts(take booking: Booking, declared: Map<Text, GiftBox>) -> List<BoxPart> {
   claim every it in result {
     it.box.consignment == (old booking).consignment
-      and (old booking).boxes.any(hold => hold.box == it.source)
+      and (old booking).boxes.any(portion => portion.box == it.source)
       and declared.get(it.source) is some(box)
       and it.is_addressed_like(box)
   }
@@ -173,9 +173,14 @@ fn booked_parts(take booking: Booking, declared: Map<Text, GiftBox>) -> List<Box
   }
 
   var parts = List<BoxPart>()
-  for hold in take booking.boxes {
-    box = GiftBox { ..declared[hold.box], consignment: booking.consignment, items: hold.items }
-    parts.push(BoxPart { source: hold.box, box })
+  for portion in take booking.boxes {
+    box = GiftBox {
+      ..declared[portion.box],
+      consignment: booking.consignment,
+      items: portion.items,
+    }
+
+    parts.push(BoxPart { source: portion.box, box })
   }
 
   parts
@@ -201,7 +206,7 @@ spec fn pieces_in(parts: [BoxPart], id: Str, sample: Item) -> Int {
 
 // Whether something of its box is booked, and it's loose or on one of the plan's consignments.
 spec fn BoxPart.comes_from(self, book: [Booking], boxes: [SavedBox]) -> Bool {
-  (any booking in book { booking.boxes.any(hold => hold.box == @source) })
+  (any booking in book { booking.boxes.any(portion => portion.box == @source) })
     and (@box.consignment is none or book.any(booking => booking.consignment == @box.consignment))
     and boxes.any(saved => saved.id == @source and @is_addressed_like(saved.box))
 }

@@ -51,3 +51,8 @@ pub spec fn booked_on(boxes: [SavedBox], consignment_id: Str) -> [SavedBox] {
 pub fn GiftBox.declared_value(self) -> Foreign {
   @items.sum(item => item.unit_value * item.quantity)
 }
+
+// Some or all of what's in the box whose id is `box`, such as what a suggestion holds or a plan
+// books.
+pub data Portion { box: Text, currency: Currency, items: List<Item> }
+pub Portion is Json

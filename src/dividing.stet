@@ -225,12 +225,12 @@ fn divide(items: [LooseItem], fates: [Fate], bookings: [Booking]) -> (List<Booki
 spec fn draws_on(book: [Booking], bookings: [Booking], items: [LooseItem]) -> Bool {
   every booking in book {
     bookings.any(it => it.consignment == booking.consignment)
-      and every hold in booking.boxes { items.any(it => it.may_go_in(hold)) }
+      and every portion in booking.boxes { items.any(it => it.may_go_in(portion)) }
   }
 }
 
-spec fn LooseItem.may_go_in(self, hold: Hold) -> Bool {
-  @ready and @box == hold.box and @currency == hold.currency
+spec fn LooseItem.may_go_in(self, portion: Portion) -> Bool {
+  @ready and @box == portion.box and @currency == portion.currency
 }
 
 // Adds what goes of one item to the bookings, and the rest of it to `stay`.
@@ -285,7 +285,7 @@ fn divide_item(loose: LooseItem, fate: Fate, edit book: List<Booking>, edit stay
 
 spec fn Booking.only_adds(self, before: Booking, loose: LooseItem) -> Bool {
   @consignment == before.consignment
-    and every hold in @boxes { loose.may_go_in(hold) or before.boxes.has(hold) }
+    and every portion in @boxes { loose.may_go_in(portion) or before.boxes.has(portion) }
 }
 
 // Items come box after box, so if anything of this one's box is here, it's in the last entry.
@@ -309,6 +309,6 @@ fn Booking.add(edit self, loose: LooseItem, share: Share) {
   if @boxes.last() is some(last) and last.box == loose.box and last.currency == loose.currency {
     @boxes[@boxes.size - 1].items.push(item)
   } else {
-    @boxes.push(Hold { box: loose.box, currency: loose.currency, items: [item] })
+    @boxes.push(Portion { box: loose.box, currency: loose.currency, items: [item] })
   }
 }

@@ -28,7 +28,7 @@ pub spec fn pieces_booked(book: [Booking], id: Str, sample: Item) -> Int {
 }
 
 pub spec fn Booking.pieces_from(self, id: Str, sample: Item) -> Int {
-  @boxes.sum(hold => if hold.box == id { pieces_like(hold.items, sample) } else { 0 })
+  @boxes.sum(portion => if portion.box == id { pieces_like(portion.items, sample) } else { 0 })
 }
 
 pub spec fn pieces_staying(stay: [Stay], id: Str, sample: Item) -> Int {
@@ -64,7 +64,7 @@ spec fn puts_set_on(book: [Booking], stay: [Stay], set: Text, consignment: Text?
 }
 
 spec fn Booking.has_set(self, set: Text) -> Bool {
-  any hold in @boxes {
-    any item in hold.items { item.set == set }
+  any portion in @boxes {
+    any item in portion.items { item.set == set }
   }
 }

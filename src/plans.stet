@@ -8,7 +8,7 @@ import sha256 { Sha256 }
 import time { Date }
 import server/http
 import ./allowance { Allowance, Line, Pieces, Usage, value_of }
-import ./boxes { Item, SavedBox }
+import ./boxes { Item, Portion, SavedBox }
 import ./bulletin { Bulletin }
 import ./cargo_rules { go_together }
 import ./labels { name_key }
@@ -19,7 +19,6 @@ import ./planner { Lot, lots_of }
 import ./repacking { pieces_like }
 import ./room { Placement, Room, Sailing, count_placed }
 import ./shipments { Assessment, assess_year, line_for }
-import ./suggestions { Hold }
 
 pub type NewShipments = Int where it >= 0
 pub data PlanOptions { not_before: Date? = none, new_shipments: NewShipments? = none }
@@ -27,7 +26,8 @@ pub PlanOptions is Json
 pub PlanOptions is http.Query { null_is_none = false }
 
 // Each of `boxes` has what goes on this consignment from one loose box.
-pub data Booking { consignment: Text, arrival: Date, value_after: Pesos, boxes: List<Hold> }
+pub data Booking { consignment: Text, arrival: Date, value_after: Pesos, boxes: List<Portion> }
+
 pub Booking is Json
 
 pub type Reason = too_large | no_room | not_ready
@@ -56,7 +56,9 @@ pub fn plan_for(
   }
 
   claim every booking in result.book {
-    every hold in booking.boxes { is_loose_in(boxes, hold.box, hold.currency, ready: true) }
+    every portion in booking.boxes {
+      is_loose_in(boxes, portion.box, portion.currency, ready: true)
+    }
   }
 
   // What goes and what stays of each loose box add up to just what was declared.
@@ -189,7 +191,7 @@ fn id_of(book: [Booking], plans_booked: Int) -> Text? {
   hash.add("{plans_booked}")
   for booking in book {
     hash.add(json.quote(booking.consignment))
-    for part in booking.boxes { hash.add(json.encode(part)) }
+    for portion in booking.boxes { hash.add(json.encode(portion)) }
   }
 
   codec.hex(hash.digest())

@@ -6,7 +6,7 @@ import server/private_rows { Private }
 import server/saved_state { Tx }
 import ./access
 import ./booking { book_approved }
-import ./boxes { GiftBox, Priority }
+import ./boxes { GiftBox, Portion, Priority }
 import ./consignments { Schedule, Stage, consignment_with }
 import ./labels { Label }
 import ./limits { KindLimit }
@@ -166,9 +166,9 @@ fn World.plan(self, options: PlanOptions) -> Plan {
     boxes = loose
       .map(saved => {
         items = items_of(cargo.filter(piece => piece.box == saved.id))
-        Hold { box: saved.id, currency: saved.box.currency, items }
+        Portion { box: saved.id, currency: saved.box.currency, items }
       })
-      .filter(hold => not hold.items.is_empty())
+      .filter(portion => not portion.items.is_empty())
     if boxes.is_empty() { continue }
 
     arrival = @ships[ship].arrival
@@ -251,13 +251,14 @@ fn World.play(edit self, edit state: State, edit tx: Tx, options: PlanOptions) {
 }
 
 fn World.expect_boxes_as_shown(self, plan: Plan, ids: [Text], after: [SavedBox]) {
-  shown = plan.book.flat_map(booking => booking.boxes.map(hold => (booking.consignment, hold)))
+  shown =
+    plan.book.flat_map(booking => booking.boxes.map(portion => (booking.consignment, portion)))
   expect ids.size == shown.size
-  for at, (ship, hold) in shown {
+  for at, (ship, portion) in shown {
     expect after.any(
-      it => it.id == ids[at] and it.box.consignment == ship and it.box.items == hold.items
+      it => it.id == ids[at] and it.box.consignment == ship and it.box.items == portion.items
     )
-    expect (ids[at] == hold.box) == not shown[..at].any(earlier => earlier.1.box == hold.box)
+    expect (ids[at] == portion.box) == not shown[..at].any(earlier => earlier.1.box == portion.box)
   }
 
   untouched = @boxes.filter(saved => not ids.has(saved.id))

@@ -144,7 +144,7 @@ pub fn shipment(sender: TestClient, consignment: Str) -> Reply {
 // Puts a plan in a few words, such as "03-15: 2 phone; no_room: 5 phone".
 pub fn outline(plan: Reply) -> Text {
   book = json.decode<List<Booking>>(plan.json_at("book")).map(booking => {
-    items = booking.boxes.flat_map(part => part.items.map(it => "{it.quantity} {it.kind}"))
+    items = booking.boxes.flat_map(portion => portion.items.map(it => "{it.quantity} {it.kind}"))
     "{"{booking.arrival}"[5..]}: {items.join(", ")}"
   })
 

@@ -9,7 +9,7 @@ import server/private_rows { Private }
 import server/saved_state { Tx }
 import ./access { are_boxes_of, stored_box }
 import ./allowance { Allowance, Usage, centavos_in, is_within, value_of }
-import ./boxes { GiftBox, Item, SavedBox, booked_on }
+import ./boxes { GiftBox, Item, Portion, SavedBox, booked_on }
 import ./bulletin { Bulletin }
 import ./cargo_rules { sends_all_it_can }
 import ./money { Currency, Pesos, Rate }
@@ -94,24 +94,21 @@ pub spec fn changed(repackings: [Repacking]) -> [Repacking] {
   repackings.filter(it => not it.split.held.is_empty())
 }
 
-// Each item's quantity is how many of it to take out.
-pub data Hold { box: Text, currency: Currency, items: List<Item> }
-pub Hold is Json
-
 // `id` is a hash of `hold`, so it names exactly what the sender was shown. It also covers how many
 // pieces stay in those boxes, so taking the same items out of them again needs a new approval.
-pub data SuggestionView { id: Text, hold: List<Hold>, value_after: Pesos }
+pub data SuggestionView { id: Text, hold: List<Portion>, value_after: Pesos }
 pub SuggestionView is Json
 
 pub fn Suggestion.view(self) -> SuggestionView {
   // The sender is shown just what following it would hold.
   claim result.hold == changed(@repackings)
-    .map(it => Hold { box: it.saved.id, currency: it.saved.box.currency, items: it.split.held })
+    .map(it => Portion { box: it.saved.id, currency: it.saved.box.currency, items: it.split.held })
+
   claim result.value_after == @value_after
 
   hold = @repackings.filter_map(it => {
     if it.split.held.is_empty() { return none }
-    Hold { box: it.saved.id, currency: it.saved.box.currency, items: it.split.held }
+    Portion { box: it.saved.id, currency: it.saved.box.currency, items: it.split.held }
   })
 
   staying = @repackings.filter_map(it => {

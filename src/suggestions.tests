@@ -19,13 +19,13 @@ test "a suggestion says what to take out of each box, and holds a set from all i
 
     reply = shipment(ana, ship)
     expect reply.json_at("suggestion.value_after") == "101000.00"
-    expect json.decode<List<Hold>>(reply.json_at("suggestion.hold")) == [
-      Hold {
+    expect json.decode<List<Portion>>(reply.json_at("suggestion.hold")) == [
+      Portion {
         box: first,
         currency: "USD",
         items: [item("computer", 1, 900, set: "PC"), item("soap", 8, 1.25)],
       },
-      Hold { box: last, currency: "USD", items: [item("monitor", 1, 200, set: " pc")] },
+      Portion { box: last, currency: "USD", items: [item("monitor", 1, 200, set: " pc")] },
     ]
   })
 }
