@@ -1,6 +1,7 @@
-// The terms in which the planner's claims are written. A cargo is a shipment's lines, with each
-// quantity lowered to what travels.
+// The terms in which the claims of cargo_choice.stet are written. A cargo is a shipment's lines,
+// with each quantity lowered to what travels.
 import ./allowance { Allowance, Line, centavos_in, is_within, is_within_yearly, pieces_of }
+import ./preference { rank }
 
 pub spec fn only_lowers_quantities(cargo: [Line], lines: [Line]) -> Bool {
   cargo.size == lines.size and every at, line in lines {
@@ -42,23 +43,6 @@ pub spec fn fits(cargo: [Line], lines: [Line], allowance: Allowance) -> Bool {
 // Whether `more` has at least as many of each line as `less` does.
 pub spec fn covers(more: [Line], less: [Line]) -> Bool {
   more.size == less.size and every at in 0..less.size { less[at].quantity <= more[at].quantity }
-}
-
-pub spec fn go_together(lines: [Line], i: Int, j: Int) -> Bool {
-  0 <= i < lines.size
-    and 0 <= j < lines.size
-    and (i == j or (lines[i].set is not none and lines[i].set == lines[j].set))
-}
-
-// This is 0 for what matters most. A set matters as much as its most important line.
-pub spec fn rank(lines: [Line], at: Int) -> Int {
-  if any i in 0..lines.size { go_together(lines, at, i) and lines[i].priority is :high } {
-    0
-  } else if any i in 0..lines.size { go_together(lines, at, i) and lines[i].priority is :normal } {
-    1
-  } else {
-    2
-  }
 }
 
 pub proof fn more_pieces_raise_totals(more: [Line], less: [Line], lines: [Line], at: Int) {

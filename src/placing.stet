@@ -2,7 +2,7 @@
 part proofs/one_more_placement
 
 import ./allowance { Line, centavos_in, count_kinds, pieces_of, value_of }
-import ./planner { Lot }
+import ./lots { Lot }
 import ./room { Placement, Room, count_placed, pieces_on }
 
 // Gives each lot its turn, and puts each of its bundles on the first sailing where that fits.

@@ -1,6 +1,6 @@
 // A year has 1,000 pesos and 3 shipments, with 2 phones or 12 of anything else in each.
 import ./allowance { Allowance, left_after, line }
-import ./planner { lots_of }
+import ./lots { lots_of }
 import ./room { Sailing }
 
 // Four sailings in 2027, of which the last has `booked`, and then one in 2028.

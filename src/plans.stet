@@ -10,12 +10,12 @@ import server/http
 import ./allowance { Allowance, Line, Pieces, Usage, value_of }
 import ./boxes { Item, Portion, SavedBox }
 import ./bulletin { Bulletin }
-import ./cargo_rules { go_together }
 import ./labels { name_key }
 import ./limits { Limits }
+import ./lots { Lot, lots_of }
 import ./money { Currency, Pesos }
 import ./placing { place }
-import ./planner { Lot, lots_of }
+import ./preference { go_together }
 import ./repacking { pieces_like }
 import ./room { Placement, Room, Sailing, count_placed }
 import ./shipments { Assessment, assess_year, line_for }

@@ -1,4 +1,4 @@
-// Carries the planner's choice, which is about lines, back to the items in each box.
+// Carries the chosen cargo, which is made of lines, back to the items in each box.
 import ./allowance { Line, centavos_in, pieces_of }
 import ./boxes { Item, SavedBox }
 import ./cargo_rules { keeps_sets_whole, only_lowers_quantities }

@@ -1,7 +1,7 @@
 // The room that a plan may fill, and the terms in which the claims about filling it are written.
 import ./allowance { Allowance, Line, centavos_in, pieces_of }
 import ./boxes { Quantity }
-import ./planner { Lot }
+import ./lots { Lot }
 
 // A consignment that a plan may use, with what the sender has booked on it.
 pub data Sailing { year: Int, booked: List<Line> }

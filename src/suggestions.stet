@@ -1,4 +1,4 @@
-// Turns the planner's choice into what a sender should take out of each box.
+// Turns the chosen cargo into what a sender should take out of each box.
 part following, proofs/next_step, proofs/recheck, proofs/saving, proofs/without_need
 
 import codec
@@ -11,9 +11,9 @@ import ./access { are_boxes_of, stored_box }
 import ./allowance { Allowance, Usage, centavos_in, is_within, value_of }
 import ./boxes { GiftBox, Item, Portion, SavedBox, booked_on }
 import ./bulletin { Bulletin }
+import ./cargo_choice { choose_cargo }
 import ./cargo_rules { sends_all_it_can }
 import ./money { Currency, Pesos, Rate }
-import ./planner { choose_cargo }
 import ./repacking { Repacking, lines_sent, repack, splits_no_set, without_empty }
 import ./shipments { Assessment, assess, assess_year, lines_in, lines_of }
 import ./state { State }
@@ -33,7 +33,7 @@ pub fn suggest(assessment: Assessment) -> Suggestion? {
         == centavos_in(lines_sent(suggestion.repackings, assessment.rates))
   }
 
-  // They contain just what the planner chose.
+  // They contain just the chosen cargo.
   claim if result is some(suggestion) {
     lines_sent(suggestion.repackings, assessment.rates)
       == without_empty(choose_cargo(assessment.lines, assessment.allowance))

@@ -1,8 +1,7 @@
-// Chooses what can travel when a shipment is over its allowance.
+// Chooses what a suggestion lets travel when a shipment is over its allowance.
 import ./allowance { Allowance, Line, Pieces, centavos_in, is_within, pieces_of }
-import ./cargo_rules {
-  covers, fits, go_together, keeps_sets_whole, only_lowers_quantities, rank, sends_all_it_can,
-}
+import ./cargo_rules { covers, fits, keeps_sets_whole, only_lowers_quantities, sends_all_it_can }
+import ./preference { go_together, order_of_preference, rank }
 
 // Returns the lines with each quantity lowered to what should travel. It starts from an empty load,
 // and adds whatever still fits, in order of preference.
@@ -56,98 +55,6 @@ pub fn choose_cargo(lines: [Line], allowance: Allowance) -> List<Line> {
   }
 
   load.cargo
-}
-
-// What takes one turn, which is a set or a line that's in none. There are `count` of it, and each
-// is a bundle that can't be divided: the whole set, or one piece. `members` are the positions of
-// the lines that it's made from.
-pub data Lot { members: List<Int>, bundle: List<Line>, count: Pieces }
-
-// Returns the lots that these lines make, in the order that `choose_cargo` keeps them.
-pub fn lots_of(lines: [Line]) -> List<Lot> {
-  claim every lot in result { lot.is_made_of(lines) }
-  claim every at in 0..lines.size {
-    any lot in result { lot.members.has(at) }
-  }
-
-  claim result.sorted((one, other) => one.rank_in(lines) < other.rank_in(lines))
-
-  sets = List.filled_by(lines.size, at => at).group_by(at => lines[at].set)
-  order_of_preference(lines, sets).map(at => lot_at(at, lines, sets))
-}
-
-fn lot_at(at: Int, lines: [Line], sets: Map<Text?, List<Int>>) -> Lot {
-  proved require 0 <= at < lines.size and are_sets_of(sets, lines)
-  claim result.is_made_of(lines) and result.rank_in(lines) == rank(lines, at)
-  claim every i: Int { result.members.has(i) == go_together(lines, at, i) }
-
-  line = lines[at]
-  if line.set is none {
-    return Lot { members: [at], bundle: [Line { ..line, quantity: 1 }], count: line.quantity }
-  }
-
-  members = sets.get(line.set) else panic("every line is in a group")
-  Lot { members, bundle: members.map(member => lines[member]), count: 1 }
-}
-
-// Whether it's one piece of a line, as many times as the line has it, or else a whole set once.
-pub spec fn Lot.is_made_of(self, lines: [Line]) -> Bool {
-  first = @members.first() else return false
-  line = lines.get(first) else return false
-  if line.set is none {
-    return @members == [first]
-      and @bundle == [Line { ..line, quantity: 1 }]
-      and @count == line.quantity
-  }
-
-  @count == 1
-    and @bundle.size == @members.size
-    and (every at, member in @members {
-      lines.get(member) == @bundle[at] and @bundle[at].set == line.set
-    })
-    and every at, other in lines { other.set != line.set or @members.has(at) }
-}
-
-pub spec fn Lot.rank_in(self, lines: [Line]) -> Int { rank(lines, @members.first() else 0) }
-
-// Returns the position of each loose line and of each set's first line. What matters most comes
-// first. Among equals the dearest does, so that cheap things fill the room that's left.
-fn order_of_preference(lines: [Line], sets: Map<Text?, List<Int>>) -> List<Int> {
-  proved require are_sets_of(sets, lines)
-  claim every at in result { 0 <= at < lines.size }
-  claim every i in 0..lines.size {
-    any at in result { go_together(lines, at, i) }
-  }
-
-  claim result.sorted((one, other) => rank(lines, one) < rank(lines, other))
-
-  var ranked = List<(Int, Int, Int)>()
-  for set, members in sets {
-    invariant every entry in ranked {
-      0 <= entry.2 < lines.size and entry.0 == rank(lines, entry.2)
-    }
-
-    invariant every i, line in lines {
-      _rest.has(line.set) or any entry in ranked { go_together(lines, entry.2, i) }
-    }
-
-    if set is none {
-      ranked += members.map(at => (Int(lines[at].priority), -lines[at].unit_value.units, at))
-    } else {
-      priority = members.map(at => Int(lines[at].priority)).min() else panic("a set has a member")
-      prove priority == rank(lines, members[0])
-      ranked.push((priority, -members.sum(at => lines[at].value().units), members[0]))
-    }
-  }
-
-  ranked.sorted().map(((_, _, at)) => at)
-}
-
-spec fn are_sets_of(sets: Map<Text?, List<Int>>, lines: [Line]) -> Bool {
-  (every at, line in lines { sets.get(line.set) is some(members) and members.has(at) })
-    and every set, members in sets {
-      members.size > 0 and every at in members { 0 <= at < lines.size and lines[at].set == set }
-    }
 }
 
 // What has been chosen so far, with running totals.
