@@ -9,7 +9,7 @@ import ./boxes { GiftBox, Item, SavedBox }
 import ./bulletin { Bulletin }
 import ./consignments { philippine_date }
 import ./plans {
-  Booking, Plan, PlanOptions, Stay, is_settled, none_is_open_and_over, pieces_booked, pieces_loose,
+  Booking, Plan, PlanOptions, Stay, is_settled, is_settled_spec, pieces_booked, pieces_loose,
   pieces_planned, pieces_staying, plan_for,
 }
 import ./repacking { pieces_like }
@@ -42,7 +42,7 @@ pub fn book_approved(
 
   // This one is checked on every call.
   claim if succeeds {
-    none_is_open_and_over(state.bulletin(), access.writer_for(tx).boxes(state))
+    is_settled_spec(state.bulletin(), access.writer_for(tx).boxes(state))
   }
 
   viewer = access.writer_for(tx)

@@ -84,17 +84,17 @@ pub fn plan_for(
   Plan { id: id_of(book, plans_booked), book, stay }
 }
 
-// Whether none of one sender's open shipments is over a limit.
+// Whether none of one sender's shipments is unsettled.
 pub fn is_settled(bulletin: Bulletin, boxes: [SavedBox]) -> Bool {
-  claim if result { none_is_open_and_over(bulletin, boxes) }
+  claim if result { is_settled_spec(bulletin, boxes) }
 
   first_unsettled(open_years(bulletin, boxes)) is none
 }
 
-pub spec fn none_is_open_and_over(bulletin: Bulletin, boxes: [SavedBox]) -> Bool {
+pub spec fn is_settled_spec(bulletin: Bulletin, boxes: [SavedBox]) -> Bool {
   every year: Int {
     if assess_year(bulletin, boxes, year) returns shipments {
-      every it in shipments { not it.is_unsettled() }
+      every it in shipments { not it.is_unsettled_spec() }
     }
   }
 }
@@ -135,15 +135,15 @@ fn open_years(bulletin: Bulletin, boxes: [SavedBox]) -> List<OpenYear> {
   open
 }
 
-// Returns the consignment of the first shipment that's open and over a limit.
+// Returns the consignment of the first unsettled shipment.
 fn first_unsettled(years: [OpenYear]) -> Text? {
   claim (result is none) == every open in years {
-    every it in open.shipments { not it.is_unsettled() }
+    every it in open.shipments { not it.is_unsettled_spec() }
   }
 
   for open in years {
     for assessment in open.shipments {
-      if assessment.is_open_and_over() { return assessment.shipment.consignment_id }
+      if assessment.is_unsettled() { return assessment.shipment.consignment_id }
     }
   }
 

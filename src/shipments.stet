@@ -133,7 +133,7 @@ pub type Assessment {
   pub readonly used_before: Usage,
   pub readonly allowance: Allowance,
 
-  // The consignment of the first shipment ahead of it that's open and over a limit.
+  // The consignment of the first unsettled shipment ahead of it.
   pub readonly first_unsettled: Text?,
 }
   // The lines are the shipment's items, each at the rate for its box's currency.
@@ -169,15 +169,17 @@ fn Assessment.new(
   }
 }
 
-// Any other shipment keeps what it uses, since it has sailed or is within its limits.
-pub spec fn Assessment.is_unsettled(self) -> Bool {
-  @shipment.consignment.schedule.stage is :open and not is_within(@lines, @allowance)
-}
-
-pub fn Assessment.is_open_and_over(self) -> Bool {
-  claim result == @is_unsettled()
+// A shipment is unsettled if it's open and over a limit. Any other keeps what it uses, since it has
+// sailed or is within its limits.
+pub fn Assessment.is_unsettled(self) -> Bool {
+  claim result == @is_unsettled_spec()
 
   @shipment.consignment.is_open() and not @allowance.excesses(@lines).is_empty()
+}
+
+// Claims use this, which is written apart from the code so that one slip can't change both.
+pub spec fn Assessment.is_unsettled_spec(self) -> Bool {
+  @shipment.consignment.schedule.stage is :open and not is_within(@lines, @allowance)
 }
 
 // Returns the consignment that this shipment waits for, if it's short of allowance that repacking
@@ -279,13 +281,13 @@ spec fn names_first_unsettled(assessments: [Assessment]) -> Bool {
 
 spec fn is_first_unsettled(consignment_id: Text?, ahead: [Assessment]) -> Bool {
   if consignment_id is none {
-    return every it in ahead { not it.is_unsettled() }
+    return every it in ahead { not it.is_unsettled_spec() }
   }
 
   any at, it in ahead {
     it.shipment.consignment_id == consignment_id
-      and it.is_unsettled()
-      and every earlier in 0..at { not ahead[earlier].is_unsettled() }
+      and it.is_unsettled_spec()
+      and every earlier in 0..at { not ahead[earlier].is_unsettled_spec() }
   }
 }
 
@@ -294,6 +296,6 @@ pub fn Assessment.used_after(self) -> Usage {
 }
 
 fn Assessment.first_unsettled_after(self) -> Text? {
-  if @first_unsettled is none and @is_open_and_over() { return @shipment.consignment_id }
+  if @first_unsettled is none and @is_unsettled() { return @shipment.consignment_id }
   @first_unsettled
 }

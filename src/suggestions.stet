@@ -24,7 +24,8 @@ pub data Suggestion { repackings: List<Repacking>, value_after: Pesos }
 // Returns none if the shipment is within its limits, if it's too late to take anything out, or if
 // it waits for an earlier one.
 pub fn suggest(assessment: Assessment) -> Suggestion? {
-  claim (result is not none) == (assessment.is_unsettled() and assessment.settle_first() is none)
+  claim (result is not none)
+    == (assessment.is_unsettled_spec() and assessment.settle_first() is none)
 
   // The boxes that it leaves are within the allowance, and are worth what it says.
   claim if result is some(suggestion) {
@@ -46,7 +47,7 @@ pub fn suggest(assessment: Assessment) -> Suggestion? {
 
   claim if result is some(suggestion) { splits_no_set(suggestion.repackings) }
 
-  if not assessment.is_open_and_over() or assessment.settle_first() is not none { return none }
+  if not assessment.is_unsettled() or assessment.settle_first() is not none { return none }
 
   cargo = choose_cargo(assessment.lines, assessment.allowance)
   repackings = repack(assessment, cargo)

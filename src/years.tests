@@ -164,7 +164,7 @@ fn Ledger.allows(self, pieces: [Piece], ship: Int, cargo: [Piece]) -> Bool {
     or (ahead.size < limits.shipments_per_year and pesos <= limits.yearly_value and has_few_enough)
 }
 
-fn Ledger.is_open_and_over(self, pieces: [Piece], ship: Int) -> Bool {
+fn Ledger.is_unsettled(self, pieces: [Piece], ship: Int) -> Bool {
   @voyages[ship].stage is :open and not @allows(pieces, ship, on_board(pieces, ship))
 }
 
@@ -175,7 +175,7 @@ fn Ledger.settle_first(self, pieces: [Piece], ship: Int) -> Int? {
   is_short = pesos > limits.yearly_value or ahead.size >= limits.shipments_per_year
   if @voyages[ship].stage is not :open or not is_short { return none }
 
-  ahead.first_where(other => @is_open_and_over(pieces, other))
+  ahead.first_where(other => @is_unsettled(pieces, other))
 }
 
 fn Ledger.expect_years_as_shown(self, state: State, tx: Tx) {
@@ -209,7 +209,7 @@ fn Ledger.follow(self, edit state: State, edit tx: Tx, ship: Int) {
   shown = shipment_view(state, access.writer_for(tx), "{ship}")
   waits_for = @settle_first(before, ship)
   expect shown.settle_first == waits_for.map(other => "{other}")
-  expect (shown.suggestion is not none) == (@is_open_and_over(before, ship) and waits_for is none)
+  expect (shown.suggestion is not none) == (@is_unsettled(before, ship) and waits_for is none)
 
   if shown.settle_first is some(earlier) {
     expect shipment_view(state, access.writer_for(tx), earlier).suggestion is not none
@@ -234,7 +234,7 @@ fn Ledger.follow(self, edit state: State, edit tx: Tx, ship: Int) {
   expect @allows(before, ship, sent) and @pesos(ship, sent) == suggestion.value_after
 
   // Nothing that's held would fit, even with the earlier ships that are open and over left empty.
-  unsettled = @ships_ahead(before, ship).filter(other => @is_open_and_over(before, other))
+  unsettled = @ships_ahead(before, ship).filter(other => @is_unsettled(before, other))
   settled = before.filter(piece => not unsettled.any(other => piece.ship == "{other}"))
   for piece in held {
     expect not sent.any(other => other.is_in_set_with(piece))

@@ -14,7 +14,9 @@ pub proof fn first_unsettled_doesnt_wait(
   spec year = waiting.shipment.consignment.schedule.arrival.year
   claim is_booked_for(bulletin, boxes, earlier, year)
   claim every it in assess_year(bulletin, boxes, year) {
-    if it.shipment.consignment_id == earlier { it.is_unsettled() and it.first_unsettled is none }
+    if it.shipment.consignment_id == earlier {
+      it.is_unsettled_spec() and it.first_unsettled is none
+    }
   }
 
   checked = assess_year(bulletin, boxes, year)
@@ -28,7 +30,7 @@ proof fn names_one_that_doesnt_wait(checked: [Assessment], turn: Int) {
   require checked.all_distinct(it => it.shipment.consignment_id)
   claim every it in checked {
     if it.shipment.consignment_id == checked[turn].first_unsettled {
-      it.is_unsettled() and it.first_unsettled is none
+      it.is_unsettled_spec() and it.first_unsettled is none
     }
   }
 }

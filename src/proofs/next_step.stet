@@ -10,9 +10,7 @@ pub fn suggests_or_points_to_a_suggestion(
   claim result
 
   assessment = assess(bulletin, boxes, id) catch _ { return proof_only(true) }
-  if not assessment.is_open_and_over() or suggest(assessment) is not none {
-    return proof_only(true)
-  }
+  if not assessment.is_unsettled() or suggest(assessment) is not none { return proof_only(true) }
 
   earlier = assessment.settle_first() else return proof_only(false)
   proof shipments.first_unsettled_doesnt_wait(bulletin, boxes, id, assessment, earlier)

@@ -4,9 +4,9 @@ part of suggestions
 
 // Whether `kept` is what these shipments use, leaving out those that are open and over a limit.
 spec fn is_kept_by(kept: Usage, ahead: [Assessment]) -> Bool {
-  kept.shipments == ahead.count(it => not it.is_unsettled())
+  kept.shipments == ahead.count(it => not it.is_unsettled_spec())
     and kept.value.units
-      == ahead.sum(it => if it.is_unsettled() { 0 } else { centavos_in(it.lines) })
+      == ahead.sum(it => if it.is_unsettled_spec() { 0 } else { centavos_in(it.lines) })
 }
 
 pub proof fn nothing_is_held_without_need(
