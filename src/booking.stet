@@ -4,7 +4,6 @@ import time { Date }
 import server/private_rows { Private }
 import server/saved_state { Tx }
 import ./access { Viewer, stored_box }
-import ./box_routes { check_scaled_quota }
 import ./boxes { GiftBox, Item, SavedBox }
 import ./bulletin { Bulletin }
 import ./consignments { philippine_date }
@@ -12,6 +11,7 @@ import ./plans {
   Booking, Plan, PlanOptions, Stay, is_settled, is_settled_spec, pieces_booked, pieces_loose,
   pieces_planned, pieces_staying, plan_for,
 }
+import ./quota
 import ./repacking { pieces_like }
 import ./state { State }
 import ./suggestions { changes_only }
@@ -99,11 +99,10 @@ pub fn approved_parts(
 
   parts = parts_of(plan, boxes)
   sources = Set.of(parts.map(it => it.source))
-  check_scaled_quota(
+  quota.check_divided(
     boxes.filter(saved => not sources.has(saved.id)),
     added_boxes: parts.size,
     added_items: parts.sum(it => it.box.items.size),
-    scale: 2,
   )
   parts
 }

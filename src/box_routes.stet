@@ -6,15 +6,12 @@ import server/http { Request, Response, SignedIn }
 import server/private_rows { Private }
 import server/verbs { Verbs }
 import ./access { Viewer }
-import ./boxes { GiftBox, SavedBox }
+import ./boxes { GiftBox }
 import ./bulletin { Bulletin }
 import ./money { Currency, max_amount }
 import ./paging { Page, PageQuery }
+import ./quota
 import ./state { State, database }
-
-// Checking a shipment reads all of its sender's boxes, so these bound its time and memory.
-const max_boxes_per_sender = 1_000
-const max_items_per_sender = 10_000
 
 pub fn add_routes(edit router: http.Router<Text>) {
   router.read("GET /boxes", list)
@@ -80,7 +77,7 @@ pub fn find_box(state: State, viewer: Viewer, id: Str) -> BoxView {
 
 pub fn create_box(edit state: State, viewer: Viewer, id: Str, box: GiftBox) -> BoxView {
   check_declaration(state.bulletin(), box)
-  check_quota(viewer.boxes(state), added_boxes: 1, added_items: box.items.size)
+  quota.check_declared(viewer.boxes(state), added_boxes: 1, added_items: box.items.size)
   state.boxes.insert(viewer.key(id), Private(viewer.sender(), box))
   view(id, box)
 }
@@ -91,7 +88,7 @@ pub fn change_box(
   id: Str,
   patch: http.Patch<GiftBox>,
 ) -> BoxView {
-  // Following a suggestion can double a full quota. That doesn't stop its sender from booking,
+  // A suggestion or a plan can double a full quota. That doesn't stop its sender from booking,
   // unbooking, correcting or lightening a box.
   claim if viewer.box(old state, id) returns before
       and patch.applied_to(before) returns after
@@ -110,7 +107,11 @@ pub fn change_box(
   // allow(mass-assignment): the sender sets every field.
   box = patch.applied_to(current)
   check_declaration(state.bulletin(), box)
-  check_quota(viewer.boxes(state), added_boxes: 0, added_items: box.items.size - current.items.size)
+  quota.check_declared(
+    viewer.boxes(state),
+    added_boxes: 0,
+    added_items: box.items.size - current.items.size,
+  )
   state.boxes.put(viewer.key(id), Private(viewer.sender(), box))
   view(id, box)
 }
@@ -134,20 +135,4 @@ fn check_declaration(bulletin: Bulletin, box: GiftBox) {
 fn check_not_sailed(bulletin: Bulletin, box: GiftBox) {
   id = box.consignment else return
   error.check_field("consignment", bulletin.consignments.get(id), "doesn't exist").check_open()
-}
-
-// Following a suggestion may split every box and item, so a change that adds nothing gets twice the
-// quota. It needs some limit, since a held box can be booked and split again.
-fn check_quota(boxes: [SavedBox], added_boxes: Int, added_items: Int) {
-  check_scaled_quota(boxes, added_boxes, added_items, scale: if added_items > 0 { 1 } else { 2 })
-}
-
-pub fn check_scaled_quota(boxes: [SavedBox], added_boxes: Int, added_items: Int, scale: Int) {
-  if boxes.size + added_boxes > max_boxes_per_sender * scale {
-    fail error.conflict("You have too many boxes.", code: "too_many_boxes")
-  }
-
-  if boxes.sum(saved => saved.box.items.size) + added_items > max_items_per_sender * scale {
-    fail error.conflict("Your boxes list too many items.", code: "too_many_items")
-  }
 }
