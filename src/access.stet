@@ -79,3 +79,15 @@ pub spec fn are_boxes_of(boxes: [SavedBox], state: State, sender: Str) -> Bool {
     })
     and boxes.strictly_sorted((one, other) => one.id < other.id)
 }
+
+// Whether the sender has a box under each of these ids, and no other box is added, changed or
+// removed.
+pub spec fn changes_only(ids: [Text], sender: Str, before: State, after: State) -> Bool {
+  every key: (Text, Text) {
+    if key.0 == sender and ids.has(key.1) {
+      after.boxes.row(key) is some(row) and row.owner == sender
+    } else {
+      identical(after.boxes.row(key), before.boxes.row(key))
+    }
+  }
+}

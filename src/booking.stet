@@ -3,8 +3,8 @@ import error
 import time { Date }
 import server/private_rows { Private }
 import server/saved_state { Tx }
-import ./access { Viewer, stored_box }
-import ./boxes { GiftBox, Item, SavedBox }
+import ./access { Viewer, changes_only, stored_box }
+import ./boxes { GiftBox, Item, SavedBox, pieces_like }
 import ./bulletin { Bulletin }
 import ./consignments { philippine_date }
 import ./plans {
@@ -12,9 +12,7 @@ import ./plans {
   pieces_planned, pieces_staying, plan_for,
 }
 import ./quota
-import ./repacking { pieces_like }
 import ./state { State }
-import ./suggestions { changes_only }
 
 // Books the plan that the sender approved, and returns the ids of the booked boxes.
 pub fn book_approved(
@@ -79,7 +77,8 @@ pub fn approved_parts(
   // A box's parts have its recipient, currency and `ready`, and add up to just what it declared.
   claim if succeeds {
     every it in result {
-      stored_box(state, viewer.sender(), it.source) is some(source) and it.is_addressed_like(source)
+      stored_box(state, viewer.sender(), it.source) is some(source)
+        and it.box.has_details_of(source)
     }
   }
 
@@ -162,7 +161,7 @@ fn booked_parts(take booking: Booking, declared: Map<Text, GiftBox>) -> List<Box
     it.box.consignment == (old booking).consignment
       and (old booking).boxes.any(portion => portion.box == it.source)
       and declared.get(it.source) is some(box)
-      and it.is_addressed_like(box)
+      and it.box.has_details_of(box)
   }
 
   claim every id: Text {
@@ -207,11 +206,7 @@ spec fn pieces_in(parts: [BoxPart], id: Str, sample: Item) -> Int {
 spec fn BoxPart.comes_from(self, book: [Booking], boxes: [SavedBox]) -> Bool {
   (any booking in book { booking.boxes.any(portion => portion.box == @source) })
     and (@box.consignment is none or book.any(booking => booking.consignment == @box.consignment))
-    and boxes.any(saved => saved.id == @source and @is_addressed_like(saved.box))
-}
-
-spec fn BoxPart.is_addressed_like(self, box: GiftBox) -> Bool {
-  @box.recipient == box.recipient and @box.currency == box.currency and @box.ready == box.ready
+    and boxes.any(saved => saved.id == @source and @box.has_details_of(saved.box))
 }
 
 // The first part of each box takes that box's place. Returns the id of each part.

@@ -28,6 +28,19 @@ pub spec fn Item.set_key(self) -> Text? {
   if @set is some(name) { name_key(name) } else { none }
 }
 
+// Whether an item is declared just as `sample` is, in all but its quantity.
+pub spec fn is_like(item: Item, sample: Item) -> Bool {
+  item == Item { ..sample, quantity: item.quantity }
+}
+
+pub spec fn pieces_if_like(item: Item, sample: Item) -> Int {
+  if is_like(item, sample) { item.quantity } else { 0 }
+}
+
+pub spec fn pieces_like(items: [Item], sample: Item) -> Int {
+  items.sum(item => pieces_if_like(item, sample))
+}
+
 pub type Items = List<Item> where 1 <= it.size <= 200
 
 // A box with no consignment is waiting for a later one, and counts against nothing. One that
@@ -41,6 +54,11 @@ pub data GiftBox {
 }
 
 pub GiftBox is Json
+
+// Whether it has what every part of a divided box keeps.
+pub spec fn GiftBox.has_details_of(self, original: GiftBox) -> Bool {
+  @recipient == original.recipient and @currency == original.currency and @ready == original.ready
+}
 
 pub data SavedBox { id: Text, box: GiftBox }
 

@@ -136,21 +136,9 @@ pub spec fn is_repacked(
   items: [Item],
 ) -> Bool {
   stored is some(box)
-    and box.recipient == original.recipient
-    and box.currency == original.currency
-    and box.ready == original.ready
+    and box.has_details_of(original)
     and box.consignment == consignment
     and box.items == items
-}
-
-pub spec fn changes_only(ids: [Text], sender: Str, before: State, after: State) -> Bool {
-  every key: (Text, Text) {
-    if key.0 == sender and ids.has(key.1) {
-      after.boxes.row(key) is some(row) and row.owner == sender
-    } else {
-      identical(after.boxes.row(key), before.boxes.row(key))
-    }
-  }
 }
 
 // No box is put on any other consignment, taken off one or changed there.

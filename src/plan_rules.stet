@@ -35,14 +35,6 @@ pub spec fn pieces_staying(stay: [Stay], id: Str, sample: Item) -> Int {
   stay.sum(it => if it.box == id { pieces_if_like(it.item, sample) } else { 0 })
 }
 
-pub spec fn pieces_if_like(item: Item, sample: Item) -> Int {
-  if is_like(item, sample) { item.quantity } else { 0 }
-}
-
-spec fn is_like(item: Item, sample: Item) -> Bool {
-  item == Item { ..sample, quantity: item.quantity }
-}
-
 // All the items that name one set are on one consignment, or all stay.
 pub spec fn splits_no_set(book: [Booking], stay: [Stay]) -> Bool {
   every one: (Text, Text?) {

@@ -8,7 +8,7 @@ import sha256 { Sha256 }
 import time { Date }
 import server/http
 import ./allowance { Allowance, Line, Pieces, Usage, value_of }
-import ./boxes { Item, Portion, SavedBox }
+import ./boxes { Item, Portion, SavedBox, is_like, pieces_if_like, pieces_like }
 import ./bulletin { Bulletin }
 import ./labels { name_key }
 import ./limits { Limits }
@@ -16,7 +16,6 @@ import ./lots { Lot, lots_of }
 import ./money { Currency, Pesos }
 import ./placing { place }
 import ./preference { go_together }
-import ./repacking { pieces_like }
 import ./room { Placement, Room, Sailing, count_placed }
 import ./shipments { Assessment, assess_year, line_for }
 

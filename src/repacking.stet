@@ -1,6 +1,6 @@
 // Carries the chosen cargo, which is made of lines, back to the items in each box.
 import ./allowance { Line, centavos_in, pieces_of }
-import ./boxes { Item, SavedBox }
+import ./boxes { Item, SavedBox, pieces_like }
 import ./cargo_rules { keeps_sets_whole, only_lowers_quantities }
 import ./money { Rate }
 import ./shipments { Assessment, line_of, lines_in, lines_of }
@@ -81,15 +81,6 @@ spec fn Split.has_sets_of(self, cargo: [Line], lines: [Line]) -> Bool {
         line.set == item.set_key() and cargo[at].quantity < line.quantity
       }
     }
-}
-
-// Counts the pieces that are declared just as `sample` is, with its value, description and set.
-pub spec fn pieces_like(items: [Item], sample: Item) -> Int {
-  items.sum(item => if item == (Item { ..sample, quantity: item.quantity }) {
-    item.quantity
-  } else {
-    0
-  })
 }
 
 // What travels, as customs would count it.

@@ -7,7 +7,7 @@ import json { Json }
 import sha256
 import server/private_rows { Private }
 import server/saved_state { Tx }
-import ./access { are_boxes_of, stored_box }
+import ./access { are_boxes_of, changes_only, stored_box }
 import ./allowance { Allowance, Usage, centavos_in, is_within, value_of }
 import ./boxes { GiftBox, Item, Portion, SavedBox, booked_on }
 import ./bulletin { Bulletin }
