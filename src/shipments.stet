@@ -239,13 +239,8 @@ pub fn assess_year(bulletin: Bulletin, boxes: [SavedBox], year: Int) -> List<Ass
     identical(result.map(it => it.shipment), shipments_in(bulletin, boxes, year))
   }
 
-  claim if succeeds {
-    every assessment in result { assessment.is_made_of(bulletin, boxes) }
-  }
-
-  claim if succeeds { counts_those_ahead(result) }
+  claim if succeeds { assesses_year(result, bulletin, boxes, year) }
   claim if succeeds { names_first_unsettled(result) }
-  claim if succeeds { is_year(result, bulletin, boxes, year) }
 
   limits = bulletin.limits_in(year)
   var assessments = List<Assessment>(), used = Usage {}
@@ -263,6 +258,23 @@ pub fn assess_year(bulletin: Bulletin, boxes: [SavedBox], year: Int) -> List<Ass
   }
 
   assessments
+}
+
+// Whether these are all of a sender's shipments in a year, in their order, each with the right
+// boxes, rates and limits, and with what those ahead of it have used.
+spec fn assesses_year(
+  assessments: [Assessment],
+  bulletin: Bulletin,
+  boxes: [SavedBox],
+  year: Int,
+) -> Bool {
+  (every id: Text {
+    assessments.any(it => it.shipment.consignment_id == id)
+      == is_booked_for(bulletin, boxes, id, year)
+  })
+    and (every it in assessments { it.is_made_of(bulletin, boxes) })
+    and assessments.strictly_sorted((one, other) => one.shipment.is_ahead_of(other.shipment))
+    and counts_those_ahead(assessments)
 }
 
 spec fn counts_those_ahead(assessments: [Assessment]) -> Bool {

@@ -30,22 +30,6 @@ pub spec fn differ_only_on(id: Str, boxes: [SavedBox], repacked: [SavedBox]) -> 
   }
 }
 
-// What `assess_year` and `shipments_in` claim, as far as these proofs need it.
-spec fn is_year(
-  assessments: [Assessment],
-  bulletin: Bulletin,
-  boxes: [SavedBox],
-  year: Int,
-) -> Bool {
-  (every id: Text {
-    assessments.any(it => it.shipment.consignment_id == id)
-      == is_booked_for(bulletin, boxes, id, year)
-  })
-    and (every it in assessments { it.is_made_of(bulletin, boxes) })
-    and assessments.strictly_sorted((one, other) => one.shipment.is_ahead_of(other.shipment))
-    and counts_those_ahead(assessments)
-}
-
 proof fn same_shipments_use_the_same(
   bulletin: Bulletin,
   boxes: [SavedBox],
@@ -56,7 +40,8 @@ proof fn same_shipments_use_the_same(
   i: Int,
   j: Int,
 ) {
-  require is_year(first, bulletin, boxes, year), is_year(second, bulletin, repacked, year)
+  require assesses_year(first, bulletin, boxes, year),
+    assesses_year(second, bulletin, repacked, year)
   require 0 <= i < first.size, 0 <= j < second.size
   require first[i].shipment.consignment_id == second[j].shipment.consignment_id
   require differ_only_on(first[i].shipment.consignment_id, boxes, repacked)
@@ -88,7 +73,8 @@ proof fn stays_ahead(
   j: Int,
   k: Int,
 ) {
-  require is_year(first, bulletin, boxes, year), is_year(second, bulletin, repacked, year)
+  require assesses_year(first, bulletin, boxes, year),
+    assesses_year(second, bulletin, repacked, year)
   require 0 <= k < i < first.size, 0 <= j < second.size
   require first[i].shipment.consignment_id == second[j].shipment.consignment_id
   require differ_only_on(first[i].shipment.consignment_id, boxes, repacked)
