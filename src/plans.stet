@@ -17,7 +17,8 @@ import ./money { Currency, Pesos }
 import ./placing { place }
 import ./preference { go_together }
 import ./room { Placement, Room, Sailing, count_placed }
-import ./shipments { Assessment, assess_year, line_for }
+import ./sender_years { SenderYear }
+import ./shipments { assess_year, line_for }
 
 pub type NewShipments = Int where it >= 0
 pub data PlanOptions { not_before: Date? = none, new_shipments: NewShipments? = none }
@@ -98,11 +99,8 @@ pub spec fn is_settled_spec(bulletin: Bulletin, boxes: [SavedBox]) -> Bool {
   }
 }
 
-// A year that has limits and an open consignment, with all of the sender's shipments in it.
-data OpenYear { year: Int, limits: Limits, shipments: List<Assessment> }
-
-// Returns them earliest first.
-fn open_years(bulletin: Bulletin, boxes: [SavedBox]) -> List<OpenYear> {
+// Returns each year that has limits and an open consignment, earliest first.
+fn open_years(bulletin: Bulletin, boxes: [SavedBox]) -> List<SenderYear> {
   claim every it in result {
     identical(it.shipments, assess_year(bulletin, boxes, it.year))
   }
@@ -117,7 +115,7 @@ fn open_years(bulletin: Bulletin, boxes: [SavedBox]) -> List<OpenYear> {
 
   var years = bulletin.open_arrivals().map(it => Int(it.0.year))
   years.dedup()
-  var open = List<OpenYear>()
+  var open = List<SenderYear>()
   for at, year in years {
     invariant every done in years[..at] {
       if bulletin.has_limits_for(done) {
@@ -125,17 +123,16 @@ fn open_years(bulletin: Bulletin, boxes: [SavedBox]) -> List<OpenYear> {
       }
     }
 
-    // These fail only for a year with no limits.
-    limits = bulletin.limits_in(year) catch _ { continue }
-    shipments = assess_year(bulletin, boxes, year) catch _ { continue }
-    open.push(OpenYear { year, limits, shipments })
+    // This fails only for a year with no limits.
+    sender_year = SenderYear(bulletin, boxes, year) catch _ { continue }
+    open.push(sender_year)
   }
 
   open
 }
 
 // Returns the consignment of the first unsettled shipment.
-fn first_unsettled(years: [OpenYear]) -> Text? {
+fn first_unsettled(years: [SenderYear]) -> Text? {
   claim (result is none) == every open in years {
     every it in open.shipments { not it.is_unsettled_spec() }
   }
@@ -152,7 +149,7 @@ fn first_unsettled(years: [OpenYear]) -> Text? {
 // Returns the room that a plan may use, and a booking with no boxes for each of its sailings.
 fn room_in(
   bulletin: Bulletin,
-  years: [OpenYear],
+  years: [SenderYear],
   options: PlanOptions,
   today: Date,
 ) -> (Room, List<Booking>) {
@@ -162,8 +159,7 @@ fn room_in(
 
   var allowances = Map<Int, Allowance>(), booked_on = Map<Text, List<Line>>()
   for open in years {
-    used = open.shipments.last()?.used_after() else Usage {}
-    allowances[open.year] = Allowance.after(used, open.limits)
+    allowances[open.year] = open.left()
     for it in open.shipments { booked_on[it.shipment.consignment_id] = it.lines }
   }
 

@@ -6,12 +6,13 @@ import time { Date, Year }
 import server/http { Request, Response, SignedIn, Staff }
 import server/verbs { Verbs }
 import ./access { Viewer }
-import ./allowance { Allowance, Excess, Usage, centavos_in, is_within, value_of }
+import ./allowance { Excess, Usage, centavos_in, is_within, value_of }
 import ./box_routes { BoxView }
 import ./boxes { SavedBox }
 import ./consignments { Stage }
 import ./money { Pesos }
 import ./paging { Page, PageQuery }
+import ./sender_years { SenderYear }
 import ./shipments { Assessment, assess, assess_year }
 import ./state { State, database }
 import ./suggestions { SuggestionView, suggest }
@@ -140,13 +141,12 @@ pub fn year_view(state: State, viewer: Viewer, year: Year) -> YearView {
       and result.left.value.units == max(limits.yearly_value.units - result.used.value.units, 0)
   }
 
-  assessments = assess_year(state.bulletin(), viewer.boxes(state), year)
-  used = assessments.last()?.used_after() else Usage {}
-  left = Allowance.after(used, state.bulletin().limits_in(year))
+  sender_year = SenderYear(state.bulletin(), viewer.boxes(state), year)
+  left = sender_year.left()
   YearView {
-    used,
+    used: sender_year.used(),
     left: Usage { shipments: left.shipments, value: left.value },
-    shipments: assessments.map(summarize),
+    shipments: sender_year.shipments.map(summarize),
   }
 }
 
