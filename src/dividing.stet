@@ -171,10 +171,9 @@ spec fn Fate.consignment(self, bookings: [Booking]) -> Text? {
   bookings.get(try @sailing())?.consignment
 }
 
-// Takes a fate for each item and a booking for each sailing. Returns the bookings that get
-// anything, and what stays.
-fn divide(items: [LooseItem], fates: [Fate], bookings: [Booking]) -> (List<Booking>, List<Stay>) {
-  proved require every booking in bookings { booking.boxes.is_empty() }
+// Takes a fate for each item. Returns a booking for each sailing that gets anything, and what
+// stays.
+fn divide(items: [LooseItem], fates: [Fate], sailings: [Sailing]) -> (List<Booking>, List<Stay>) {
   proved require fates.size == items.size
     and every at, it in items { it.item.set is none or fates[at].is_whole(it.item.quantity) }
   proved require every at, it in items { it.ready or fates[at].shares.is_empty() }
@@ -186,23 +185,23 @@ fn divide(items: [LooseItem], fates: [Fate], bookings: [Booking]) -> (List<Booki
     }
   }
 
-  claim draws_on(result.0, bookings, items) and splits_no_set(result.0, result.1)
+  claim draws_on(result.0, sailings, items) and splits_no_set(result.0, result.1)
   claim every id: Text {
     every sample: Item {
       pieces_planned(result.0, result.1, id, sample) == pieces_listed(items, id, sample)
     }
   }
 
-  var book = copy bookings, stay = List<Stay>()
+  var book = sailings.map(it => Booking.empty(it)), stay = List<Stay>()
   for at, loose in items {
-    invariant draws_on(book, bookings, items)
-    invariant book.size == bookings.size
-      and every i, booking in book { booking.consignment == bookings[i].consignment }
+    invariant draws_on(book, sailings, items)
+    invariant book.size == sailings.size
+      and every i, booking in book { booking.consignment == sailings[i].consignment }
     invariant every set: Text {
       every consignment: Text? {
         if puts_set_on(book, stay, set, consignment) {
           any i, it in items {
-            it.item.set == set and fates[i].consignment(bookings) == consignment
+            it.item.set == set and fates[i].consignment(book) == consignment
           }
         }
       }
@@ -221,10 +220,15 @@ fn divide(items: [LooseItem], fates: [Fate], bookings: [Booking]) -> (List<Booki
   (book, stay)
 }
 
-// Whether `book` has only the consignments of `bookings`, and the ready boxes that `items` are in.
-spec fn draws_on(book: [Booking], bookings: [Booking], items: [LooseItem]) -> Bool {
+fn Booking.empty(sailing: Sailing) -> Booking {
+  Sailing { consignment, arrival, booked } = sailing
+  Booking { consignment, arrival, value_after: value_of(booked), boxes: [] }
+}
+
+// Whether `book` has only the consignments of `sailings`, and the ready boxes that `items` are in.
+spec fn draws_on(book: [Booking], sailings: [Sailing], items: [LooseItem]) -> Bool {
   every booking in book {
-    bookings.any(it => it.consignment == booking.consignment)
+    sailings.any(it => it.consignment == booking.consignment)
       and every portion in booking.boxes { items.any(it => it.may_go_in(portion)) }
   }
 }

@@ -127,7 +127,7 @@ fn Stowage.room_for(self, sailing: Int, bulk: Bulk) -> Int {
     }
   }
 
-  year = @room.sailings[sailing].year
+  year = @room.sailings[sailing].arrival.year
   allowance = @room.allowances[year]
   if not @is_used[sailing] {
     if (@started_in.get(year) else 0) >= allowance.shipments { return 0 }
@@ -178,7 +178,7 @@ fn Stowage.add(edit self, placement: Placement, bulk: Bulk) {
   proof one_more_adds_up(@placed, placement, @lots, @room, bulk.bundle)
   proof what_fits_is_held(@placed, placement, @lots, @room, bulk.bundle)
   Placement { sailing, count, .. } = placement
-  year = @room.sailings[sailing].year
+  year = @room.sailings[sailing].arrival.year
   if not @is_used[sailing] {
     @is_used[sailing] = true
     @started_in.increment(year)

@@ -1,11 +1,15 @@
 // A year has 1,000 pesos and 3 shipments, with 2 phones or 12 of anything else in each.
+import time { Date }
 import ./allowance { Allowance, left_after, line }
 import ./lots { lots_of }
 import ./room { Sailing }
 
 // Four sailings in 2027, of which the last has `booked`, and then one in 2028.
 fn room_with(booked: [Line] = [], new_shipments: Int? = none) -> Room {
-  var sailings = [2027, 2027, 2027, 2027, 2028].map(year => Sailing { year, booked: [] })
+  var sailings = [2027, 2027, 2027, 2027, 2028].map(year => {
+    Sailing { consignment: "MV", arrival: Date { year, month: 1, day: 1 }, booked: [] }
+  })
+
   sailings[3].booked = booked
   left = left_after(min(booked.size, 1), value_of(booked))
   Room {

@@ -1,10 +1,11 @@
 // The room that a plan may fill, and the terms in which the claims about filling it are written.
+import time { Date }
 import ./allowance { Allowance, Line, centavos_in, pieces_of }
 import ./boxes { Quantity }
 import ./lots { Lot }
 
 // A consignment that a plan may use, with what the sender has booked on it.
-pub data Sailing { year: Int, booked: List<Line> }
+pub data Sailing { consignment: Text, arrival: Date, booked: List<Line> }
 
 // `sailings` are in the order that they're tried. `allowances` has what's left in each of their
 // years after all of its shipments, so that filling an early one can't put a later one over.
@@ -25,7 +26,7 @@ pub spec fn Room.holds(self, placed: [Placement], lots: [Lot]) -> Bool {
     and (every at, sailing in @sailings {
       every kind: Text {
         pieces_on(placed, lots, at, kind) == 0
-          or (@allowances.get(sailing.year) is some(left)
+          or (@allowances.get(sailing.arrival.year) is some(left)
             and pieces_of(sailing.booked, kind) + pieces_on(placed, lots, at, kind)
               <= left.quantity_of(kind))
       }
@@ -43,12 +44,12 @@ pub spec fn Room.fits(
   count: Int,
 ) -> Bool {
   sailing = @sailings.get(at) else return false
-  left = @allowances.get(sailing.year) else return false
-  may_start = @started_in(placed, sailing.year) < left.shipments
+  left = @allowances.get(sailing.arrival.year) else return false
+  may_start = @started_in(placed, sailing.arrival.year) < left.shipments
     and if @new_shipments is some(most) { @started(placed) < most }
 
   (may_start or not sailing.booked.is_empty() or @starts(placed, at))
-    and @centavos_in_year(placed, lots, sailing.year) + centavos_in(bundle) * count
+    and @centavos_in_year(placed, lots, sailing.arrival.year) + centavos_in(bundle) * count
       <= left.value.units
     and every kind: Text {
       pieces_of(bundle, kind) == 0
@@ -61,7 +62,7 @@ pub spec fn Room.fits(
 
 pub spec fn Room.centavos_in_year(self, placed: [Placement], lots: [Lot], year: Int) -> Int {
   placed.sum(it => {
-    if @sailings.get(it.sailing)?.year == year and lots.get(it.lot) is some(lot) {
+    if @sailings.get(it.sailing)?.arrival.year == year and lots.get(it.lot) is some(lot) {
       centavos_in(lot.bundle) * it.count
     } else {
       0
@@ -91,7 +92,8 @@ pub spec fn Room.started(self, placed: [Placement]) -> Int {
 }
 
 pub spec fn Room.started_in(self, placed: [Placement], year: Int) -> Int {
-  range_list(0, @sailings.size).count(at => @starts(placed, at) and @sailings.get(at)?.year == year)
+  range_list(0, @sailings.size)
+    .count(at => @starts(placed, at) and @sailings.get(at)?.arrival.year == year)
 }
 
 pub spec fn count_placed(placed: [Placement], lot: Int) -> Int {

@@ -21,13 +21,13 @@ proof fn one_more_adds_up(
   claim room.started(after) == room.started(placed) + Int(is_new)
   claim every year: Int {
     room.started_in(after, year)
-      == room.started_in(placed, year) + Int(is_new and year == sailing.year)
+      == room.started_in(placed, year) + Int(is_new and year == sailing.arrival.year)
   }
 
   claim every year: Int {
     room.centavos_in_year(after, lots, year)
       == room.centavos_in_year(placed, lots, year)
-        + if year == sailing.year { centavos_in(bundle) * more.count } else { 0 }
+        + if year == sailing.arrival.year { centavos_in(bundle) * more.count } else { 0 }
   }
 
   claim every at: Int {
@@ -46,13 +46,13 @@ proof fn one_more_adds_up(
   )
   prove every year: Int {
     room.started_in(after, year)
-      == room.started_in(placed, year) + Int(is_new and year == sailing.year)
+      == room.started_in(placed, year) + Int(is_new and year == sailing.arrival.year)
   } by {
     count_differs_at(
       range_list(0, room.sailings.size),
       more.sailing,
-      at => room.starts(after, at) and room.sailings.get(at)?.year == year,
-      at => room.starts(placed, at) and room.sailings.get(at)?.year == year,
+      at => room.starts(after, at) and room.sailings.get(at)?.arrival.year == year,
+      at => room.starts(placed, at) and room.sailings.get(at)?.arrival.year == year,
     )
   }
 }
