@@ -1,6 +1,6 @@
 // Works out where a sender's loose boxes can go. placing.stet chooses, and this module tells it
 // what room there is and turns its choice into boxes.
-part dividing, open_years, plan_rules, sailings
+part dividing, fates, loose_items, open_years, plan_rules, sailings
 
 import codec
 import json { Json }

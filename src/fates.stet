@@ -1,0 +1,103 @@
+// Carries the placements, which are about lots, back to each line.
+part of plans
+
+// What goes of one line on one sailing.
+data Share { sailing: Int, quantity: Pieces, value: Pesos }
+
+// Where one line goes, and the reason to give for any of it that stays.
+data Fate { shares: List<Share> = [], reason: Reason }
+
+// A line that's in none of `lots` stays as `not_ready`.
+fn fates_of(lines: [Line], lots: [Lot], room: Room, latest: Limits?) -> List<Fate> {
+  proved require every lot in lots { lot.is_made_of(lines) }
+  claim keeps_sets_together(result, lines)
+  claim every at, fate in result { has_a_turn(lots, at) or fate.shares.is_empty() }
+
+  placed = place(lots, room)
+  by_lot = placed.group_by(it => it.lot)
+  whole_year = latest.map(limits => Allowance.after(Usage {}, limits))
+  var fates = List.filled(lines.size, Fate { reason: :not_ready })
+  for turn, lot in lots {
+    invariant keeps_sets_together(fates, lines)
+    invariant every at, fate in fates { has_a_turn(lots, at) or fate.shares.is_empty() }
+
+    placements: List<Placement> = by_lot.get(turn) else []
+    prove placements == placed.filter(it => it.lot == turn)
+    proof one_bundle_goes_once(placed, turn)
+    record(lot, placements, reason_for(lot, whole_year), proof_only(lines), edit fates)
+  }
+
+  fates
+}
+
+// A year with no shipments at all has no room, but doesn't make anything too large.
+fn reason_for(lot: Lot, whole_year: Allowance?) -> Reason {
+  allowance = whole_year else return :no_room
+  if allowance.excesses(lot.bundle).all(it => it is :shipments) { :no_room } else { :too_large }
+}
+
+// Gives each of a lot's lines its share of that lot's placements.
+fn record(
+  lot: Lot,
+  placements: [Placement],
+  reason: Reason,
+  lines: ProofOnly<[Line]>,
+  edit fates: List<Fate>,
+) {
+  proved require lot.is_made_of(lines) and keeps_sets_together(fates, lines)
+  proved require if lot.count <= 1 { is_at_most_one(placements) }
+  claim keeps_sets_together(fates, lines)
+  claim every at in 0..lines.size { lot.members.has(at) or fates[at] == (old fates)[at] }
+
+  for at, member in lot.members {
+    invariant fates.size == lines.size and every i in 0..lines.size {
+      if lot.members[..at].has(i) {
+        lines[i].set is none
+          or (fates[i].is_whole(lines[i].quantity)
+            and fates[i].sailing() == placements.first()?.sailing)
+      } else {
+        fates[i] == (old fates)[i]
+      }
+    }
+
+    line = lot.bundle[at]
+    shares = placements.map(it => {
+      Share {
+        sailing: it.sailing,
+        quantity: line.quantity * it.count,
+        value: line.value() * it.count,
+      }
+    })
+
+    fates[member] = Fate { shares, reason }
+  }
+}
+
+spec fn is_at_most_one(placements: [Placement]) -> Bool {
+  placements.size <= 1 and every it in placements { it.count == 1 }
+}
+
+proof fn one_bundle_goes_once(placed: [Placement], turn: Int) {
+  claim if count_placed(placed, turn) <= 1 { is_at_most_one(placed.filter(it => it.lot == turn)) }
+}
+
+// Each line of a set goes whole or stays whole, and all of that set's lines do the same.
+spec fn keeps_sets_together(fates: [Fate], lines: [Line]) -> Bool {
+  fates.size == lines.size and every i, line in lines {
+    line.set is none
+      or (fates[i].is_whole(line.quantity) and every j, other in lines {
+        other.set != line.set or fates[j].sailing() == fates[i].sailing()
+      })
+  }
+}
+
+spec fn Fate.is_whole(self, quantity: Int) -> Bool {
+  @shares.size <= 1 and every share in @shares { share.quantity == quantity }
+}
+
+spec fn Fate.sailing(self) -> Int? { @shares.first()?.sailing }
+
+// The consignment that a line goes on, if it's not divided.
+spec fn Fate.consignment(self, bookings: [Booking]) -> Text? {
+  bookings.get(try @sailing())?.consignment
+}

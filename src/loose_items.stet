@@ -1,0 +1,71 @@
+// Lists the items that are on no consignment, and picks those that are ready for a plan.
+part of plans
+
+// An item of the loose box whose id is `box`.
+data LooseItem { box: Text, currency: Currency, ready: Bool, item: Item }
+
+// Returns them in the order that they were declared, box after box.
+fn loose_items(boxes: [SavedBox]) -> List<LooseItem> {
+  claim every it in result { is_loose_in(boxes, it.box, it.currency, it.ready) }
+  claim every id: Text {
+    every sample: Item {
+      pieces_listed(result, id, sample) == pieces_loose(boxes, id, sample)
+    }
+  }
+
+  var items = List<LooseItem>()
+  for at, saved in boxes {
+    invariant every id: Text {
+      every sample: Item {
+        pieces_listed(items, id, sample) == pieces_loose(boxes[..at], id, sample)
+      }
+    }
+
+    if saved.box.consignment is none {
+      items += saved.box.items.map(item => LooseItem {
+        box: saved.id,
+        currency: saved.box.currency,
+        ready: saved.box.ready,
+        item,
+      })
+    }
+  }
+
+  items
+}
+
+spec fn pieces_listed(items: [LooseItem], id: Str, sample: Item) -> Int {
+  items.sum(it => if it.box == id { pieces_if_like(it.item, sample) } else { 0 })
+}
+
+// An open consignment has no rates of its own, so an item is worth the same on any of them.
+fn LooseItem.line(self, bulletin: Bulletin) -> Line {
+  claim result.set == @item.set_key() and result.quantity == @item.quantity
+
+  line_for(@item, bulletin.current_rate(@currency) else panic("a currency never loses its rate"))
+}
+
+// Takes a line for each item, and returns the lots that get a turn. A set that's partly in a box
+// that isn't ready gets none, since booking the rest of it would split it.
+fn ready_lots(items: [LooseItem], lines: [Line]) -> List<Lot> {
+  proved require items.size == lines.size
+  claim every lot in result { lot.is_made_of(lines) }
+  claim result.sorted((one, other) => one.rank_in(lines) < other.rank_in(lines))
+
+  // What isn't ready is offered no room, and anything else has a turn unless its set waits.
+  claim every at, it in items {
+    if has_a_turn(result, at) { it.ready }
+  }
+
+  claim every at in 0..items.size {
+    has_a_turn(result, at) or any i, it in items { go_together(lines, at, i) and not it.ready }
+  }
+
+  var lots = lots_of(lines)
+  lots.retain(lot => lot.members.all(at => items[at].ready))
+  lots
+}
+
+spec fn has_a_turn(lots: [Lot], at: Int) -> Bool {
+  any lot in lots { lot.members.has(at) }
+}
