@@ -7,16 +7,20 @@ data Share { sailing: Int, quantity: Pieces, value: Pesos }
 // Where one line goes, and the reason to give for any of it that stays.
 data Fate { shares: List<Share> = [], reason: Reason }
 
-// A line that's in none of `lots` stays as `not_ready`.
-fn fates_of(lines: [Line], lots: [Lot], room: Room, latest: Limits?) -> List<Fate> {
+// Takes the lots that had a turn and where they were placed, and returns a fate for each line.
+fn fates_of(
+  lines: [Line],
+  lots: [Lot],
+  placed: [Placement],
+  reasons: Map<Int, Reason>,
+) -> List<Fate> {
   proved require every lot in lots { lot.is_made_of(lines) }
+  proved require every turn, lot in lots { count_placed(placed, turn) <= lot.count }
   claim keeps_sets_together(result, lines)
   claim every at, fate in result { has_a_turn(lots, at) or fate.shares.is_empty() }
 
-  placed = place(lots, room)
   by_lot = placed.group_by(it => it.lot)
-  whole_year = latest.map(limits => Allowance.after(Usage {}, limits))
-  var fates = List.filled(lines.size, Fate { reason: :not_ready })
+  var fates = List.filled_by(lines.size, at => Fate { reason: reasons[at] })
   for turn, lot in lots {
     invariant keeps_sets_together(fates, lines)
     invariant every at, fate in fates { has_a_turn(lots, at) or fate.shares.is_empty() }
@@ -24,26 +28,14 @@ fn fates_of(lines: [Line], lots: [Lot], room: Room, latest: Limits?) -> List<Fat
     placements: List<Placement> = by_lot.get(turn) else []
     prove placements == placed.filter(it => it.lot == turn)
     proof one_bundle_goes_once(placed, turn)
-    record(lot, placements, reason_for(lot, whole_year), proof_only(lines), edit fates)
+    record(lot, placements, proof_only(lines), edit fates)
   }
 
   fates
 }
 
-// A year with no shipments at all has no room, but doesn't make anything too large.
-fn reason_for(lot: Lot, whole_year: Allowance?) -> Reason {
-  allowance = whole_year else return :no_room
-  if allowance.excesses(lot.bundle).all(it => it is :shipments) { :no_room } else { :too_large }
-}
-
 // Gives each of a lot's lines its share of that lot's placements.
-fn record(
-  lot: Lot,
-  placements: [Placement],
-  reason: Reason,
-  lines: ProofOnly<[Line]>,
-  edit fates: List<Fate>,
-) {
+fn record(lot: Lot, placements: [Placement], lines: ProofOnly<[Line]>, edit fates: List<Fate>) {
   proved require lot.is_made_of(lines) and keeps_sets_together(fates, lines)
   proved require if lot.count <= 1 { is_at_most_one(placements) }
   claim keeps_sets_together(fates, lines)
@@ -61,15 +53,13 @@ fn record(
     }
 
     line = lot.bundle[at]
-    shares = placements.map(it => {
+    fates[member].shares = placements.map(it => {
       Share {
         sailing: it.sailing,
         quantity: line.quantity * it.count,
         value: line.value() * it.count,
       }
     })
-
-    fates[member] = Fate { shares, reason }
   }
 }
 

@@ -45,10 +45,12 @@ fn LooseItem.line(self, bulletin: Bulletin) -> Line {
   line_for(@item, bulletin.current_rate(@currency) else panic("a currency never loses its rate"))
 }
 
-// Takes a line for each item, and returns the lots that get a turn. A set that's partly in a box
-// that isn't ready gets none, since booking the rest of it would split it.
-fn ready_lots(items: [LooseItem], lines: [Line]) -> List<Lot> {
-  proved require items.size == lines.size
+// A set that's partly in a box that isn't ready waits whole, since booking the rest would split it.
+fn is_ready(lot: Lot, items: [LooseItem]) -> Bool { lot.members.all(at => items[at].ready) }
+
+// Takes all the lots that these items make, and returns those that get a turn.
+fn ready_lots(take lots: List<Lot>, items: [LooseItem], lines: ProofOnly<[Line]>) -> List<Lot> {
+  proved require items.size == lines.size and are_lots_of(lots, lines)
   claim every lot in result { lot.is_made_of(lines) }
   claim result.sorted((one, other) => one.rank_in(lines) < other.rank_in(lines))
 
@@ -61,8 +63,7 @@ fn ready_lots(items: [LooseItem], lines: [Line]) -> List<Lot> {
     has_a_turn(result, at) or any i, it in items { go_together(lines, at, i) and not it.ready }
   }
 
-  var lots = lots_of(lines)
-  lots.retain(lot => lot.members.all(at => items[at].ready))
+  lots.retain(lot => is_ready(lot, items))
   lots
 }
 

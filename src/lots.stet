@@ -9,12 +9,7 @@ pub data Lot { members: List<Int>, bundle: List<Line>, count: Pieces }
 
 // Returns the lots that these lines make, in order of preference.
 pub fn lots_of(lines: [Line]) -> List<Lot> {
-  claim every lot in result { lot.is_made_of(lines) }
-  claim every at in 0..lines.size {
-    any lot in result { lot.members.has(at) }
-  }
-
-  claim result.sorted((one, other) => one.rank_in(lines) < other.rank_in(lines))
+  claim are_lots_of(result, lines)
 
   sets = List.filled_by(lines.size, at => at).group_by(at => lines[at].set)
   order_of_preference(lines, sets).map(at => lot_at(at, lines, sets))
@@ -32,6 +27,15 @@ fn lot_at(at: Int, lines: [Line], sets: Map<Text?, List<Int>>) -> Lot {
 
   members = sets.get(line.set) else panic("every line is in a group")
   Lot { members, bundle: members.map(member => lines[member]), count: 1 }
+}
+
+// Whether these lots have all of the lines and nothing else, with what matters most first.
+pub spec fn are_lots_of(lots: [Lot], lines: [Line]) -> Bool {
+  (every lot in lots { lot.is_made_of(lines) })
+    and (every at in 0..lines.size {
+      any lot in lots { lot.members.has(at) }
+    })
+    and lots.sorted((one, other) => one.rank_in(lines) < other.rank_in(lines))
 }
 
 // Whether it's one piece of a line, as many times as the line has it, or else a whole set once.

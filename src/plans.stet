@@ -1,6 +1,6 @@
-// Works out where a sender's loose boxes can go. placing.stet chooses, and this module tells it
-// what room there is and turns its choice into boxes.
-part dividing, fates, loose_items, open_years, plan_rules, sailings
+// Works out where a sender's loose boxes can go. `plan_for` calls each step in turn. placing.stet
+// makes the choice, and this module's parts prepare for it and turn it into boxes.
+part dividing, fates, loose_items, open_years, plan_rules, reasons, sailings
 
 import codec
 import json { Json }
@@ -12,7 +12,7 @@ import ./boxes { Item, Portion, SavedBox, is_like, pieces_if_like, pieces_like }
 import ./bulletin { Bulletin }
 import ./labels { name_key }
 import ./limits { Limits }
-import ./lots { Lot, lots_of }
+import ./lots { Lot, are_lots_of, lots_of }
 import ./money { Currency, Pesos }
 import ./placing { place }
 import ./preference { go_together }
@@ -83,8 +83,12 @@ pub fn plan_for(
 
   items = loose_items(boxes)
   lines = items.map(it => it.line(bulletin))
-  fates = fates_of(lines, ready_lots(items, lines), room, bulletin.latest_limits())
+  lots = lots_of(lines)
+  reasons = reasons_to_stay(lots, items, bulletin.latest_limits())
 
+  ready = ready_lots(lots, items, proof_only(lines))
+  placed = place(ready, room)
+  fates = fates_of(lines, ready, placed, reasons)
   (book, stay) = divide(items, fates, room.sailings)
   Plan { id: id_of(book, plans_booked), book, stay }
 }
