@@ -38,6 +38,11 @@ pub fn book_approved(
     }
   }
 
+  // The ids that it returns are just those of the booked parts.
+  claim if succeeds {
+    every at, it in offer { (at < result.size) == it.is_booked() }
+  }
+
   // This one is checked on every call.
   claim if succeeds {
     is_settled_spec(state.bulletin(), access.writer_for(tx).boxes(state))
@@ -51,12 +56,21 @@ pub fn book_approved(
     panic("a plan left a shipment over a limit")
   }
 
-  ids.truncate(parts.count(it => it.box.consignment is not none))
+  // The booked parts come first, so this drops just the ids of the boxes that stay loose.
+  ids.truncate(parts.count(it => it.is_booked()))
   ids
 }
 
 // A box that's made from some or all of the loose box whose id is `source`.
 pub data BoxPart { source: Text, box: GiftBox }
+
+fn BoxPart.is_booked(self) -> Bool { @box.consignment is not none }
+
+spec fn booked_come_first(parts: [BoxPart]) -> Bool {
+  every at, it in parts {
+    it.is_booked() == (at < parts.count(other => other.is_booked()))
+  }
+}
 
 // Returns the boxes that the sender's plan makes, if it's the one that they approved. It's worked
 // out again, since a box, a rate, a limit or a consignment may have changed since they saw it.
@@ -90,6 +104,8 @@ pub fn approved_parts(
     }
   }
 
+  claim if succeeds { booked_come_first(result) }
+
   boxes = viewer.boxes(state)
   plan = plan_for(state.bulletin(), boxes, viewer.plans_booked(state), options, today)
   if plan.id != plan_id {
@@ -108,6 +124,7 @@ pub fn approved_parts(
 
 // Returns what's booked, in the plan's order, and then what stays of those same boxes.
 fn parts_of(take plan: Plan, boxes: [SavedBox]) -> List<BoxPart> {
+  claim booked_come_first(result)
   claim every it in result { it.comes_from((old plan).book, boxes) }
   claim every it in result {
     every sample: Item {
@@ -119,7 +136,7 @@ fn parts_of(take plan: Plan, boxes: [SavedBox]) -> List<BoxPart> {
   declared = Map.of(boxes, saved => (saved.id, saved.box))
   var parts = List<BoxPart>()
   for at, booking in take plan.book {
-    invariant every it in parts { it.comes_from((old plan).book, boxes) }
+    invariant every it in parts { it.is_booked() and it.comes_from((old plan).book, boxes) }
     invariant every id: Text {
       every sample: Item {
         pieces_in(parts, id, sample) == pieces_booked((old plan).book[..at], id, sample)
@@ -132,6 +149,7 @@ fn parts_of(take plan: Plan, boxes: [SavedBox]) -> List<BoxPart> {
   booked = Set.of(parts.map(it => it.source))
   rests = items_by_box(plan.stay)
   for source, items in rests {
+    invariant booked_come_first(parts)
     invariant every it in parts {
       booked.has(it.source) and it.comes_from((old plan).book, boxes)
     }
