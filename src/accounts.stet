@@ -3,7 +3,7 @@ import server/http { Anyone, NoLimit, Request, Response, SignedIn }
 import server/members
 import server/saved_state { Draft }
 import server/verbs { Verbs }
-import ./state { database, specialist_role }
+import ./state { database, sender_role, specialist_role }
 
 pub fn add_routes(edit router: http.Router<Text>) {
   router.write("POST /logout", log_out)
@@ -39,7 +39,7 @@ pub fn appoint_specialist() {
     (Draft { tx, .. }, added) => {
       for member in tx.members.list().items {
         if member.role >= specialist_role and member.id != added.id {
-          members.set_role(edit tx, member.id, 0, members.allowed_by_app(), database)
+          members.set_role(edit tx, member.id, sender_role, members.allowed_by_app(), database)
         }
       }
     },

@@ -8,6 +8,8 @@ import ./consignments { Consignment }
 import ./limits { Limits }
 import ./money { Rate }
 
+// The library gives a new account the role 0.
+pub const sender_role = 0
 pub const specialist_role = 1
 
 pub data BoxIndexes { consignment: store.Index<Text> }
@@ -70,7 +72,8 @@ pub State is saved_state.Stored {
     kept_limits_allowed = tx.keeps_rule("only the specialist sets limits", limits_allowed)
     proved require kept_limits_allowed
 
-    // Otherwise one of the two quantities would be ignored.
+    // A kind that's listed twice is likely a mistake. Limits that were saved when fewer names
+    // counted as the same may still list one twice, and then the smaller quantity applies.
     kinds_once = limits.all_changes(before.limits, (_, _, row) => {
       entered = row else return true
       not entered.repeats_a_kind()

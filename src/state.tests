@@ -30,7 +30,7 @@ fn is_allowed(user_id: Str, make_edit: fn(edit State)) -> Bool {
     before.boxes.put(("ana", stage.name), box_of("ana", stage))
   }
 
-  role = if user_id == "cora" { specialist_role } else { 0 }
+  role = if user_id == "cora" { specialist_role } else { sender_role }
   var after = copy before, tx = saved_state.fake_tx(user_id, Moment.epoch(), role)
   make_edit(edit after)
   saved_state.run_rules(before, after, edit tx)
