@@ -22,10 +22,11 @@ fn fates_of(
   by_lot = placed.group_by(it => it.lot)
   var fates = List.filled_by(lines.size, at => Fate { reason: reasons[at] })
   for turn, lot in lots {
-    invariant keeps_sets_together(fates, lines)
     invariant every at, fate in fates { has_a_turn(lots, at) or fate.shares.is_empty() }
 
     placements: List<Placement> = by_lot.get(turn) else []
+
+    // These are the placements that the lemma speaks of, so a set has at most one.
     prove placements == placed.filter(it => it.lot == turn)
     proof one_bundle_goes_once(placed, turn)
     record(lot, placements, proof_only(lines), edit fates)

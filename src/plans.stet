@@ -27,7 +27,6 @@ pub PlanOptions is http.Query { null_is_none = false }
 
 // Each of `boxes` has what goes on this consignment from one loose box.
 pub data Booking { consignment: Text, arrival: Date, value_after: Pesos, boxes: List<Portion> }
-
 pub Booking is Json
 
 pub type Reason = too_large | no_room | not_ready
