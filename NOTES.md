@@ -4,7 +4,7 @@
 1. My boxes in one consignment count as one shipment, in exactly one year: the year it arrives.
 2. If I follow a suggestion, my shipment is within every limit. After I book a plan, all my open shipments are.
 3. A suggestion or a plan never changes a value that I declared, loses or adds an item, or splits a set, even one that's packed in several boxes.
-4. Nothing is held back or left out of a plan that could have gone, or to make room for something that matters less to me. The one exception is that a plan leaves what's in a loose box that isn't ready, and the rest of any set that's partly there.
+4. A suggestion holds nothing that could have gone. A plan leaves nothing that could go on a consignment that it may use, unless it or part of its set is in a loose box that isn't ready. Neither keeps something back to make room for what matters less to me.
 5. Earlier shipments that have sailed, or are within their limits, keep what they use. But I'm never told to hold something for want of allowance that's taken by an earlier shipment of mine which is still open and over a limit.
 6. If my open shipment is over a limit, I get either a suggestion or a pointer to a shipment of mine that has one.
 7. A loose box that isn't ready uses none of my allowance. No plan books anything from it, and booking a plan leaves it untouched.
